@@ -1,0 +1,16 @@
+# Notes
+
+## Open questions about the spec
+- **Which way does a hole slide?** SPEC.md doesn't say. It slides right and down until it leaves at a
+  corner (jeu de taquin), since sliding it up and left would leave rows that aren't left-aligned.
+- **Is a float an "ordered type"?** It is here, but a NaN has no place in any order. So a NaN, or a
+  value that holds one, is refused.
+
+## What must always hold
+1. Rows never decrease, columns strictly increase, and no row is longer than the one above it.
+2. No value is lost or duplicated. An insertion adds just its value, and a removal takes out just the
+   value that it returns.
+3. Reverse removal, from the cell where an insertion ended, undoes that insertion.
+4. The pair of tableaux always gives back the original sequence.
+5. After insertions alone, the first row is as long as the input's longest nondecreasing subsequence.
+6. A call that's refused changes nothing.

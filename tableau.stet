@@ -5,6 +5,8 @@
 
 pub module
 
+part bumping
+
 // A position in a tableau. The top left cell is row 0, column 0.
 pub data Cell { row: Int, column: Int }
 
@@ -31,11 +33,25 @@ Flaw is Shown {
   }
 }
 
+// A NaN is neither less nor greater than anything, so it's refused, as is a value that holds one.
+pub data UnorderedValue {}
+
+UnorderedValue is Shown {
+  fn text(self) -> Text { "the value has no place in the order" }
+}
+
 Cell is Shown {
   fn text(self) -> Text { "row {@row}, column {@column}" }
 }
 
 pub fn Tableau.new() -> Tableau<T> { Tableau { rows: [], size: 0 } }
+
+// Makes the tableau that results from inserting each value in turn.
+pub fn Tableau.of<T: Ordered + Copy>(values: [T]) -> Tableau<T> fails UnorderedValue {
+  var tableau = Tableau<T>.new()
+  for value in values { tableau.insert(value) }
+  tableau
+}
 
 // Makes the tableau that has just these rows, or fails with the first flaw in them.
 pub fn Tableau.from_rows(take rows: List<List<T>>) -> Tableau<T> fails Flaw {
@@ -98,6 +114,16 @@ pub fn Tableau.corners(self) -> List<Cell> {
   }
 
   corners
+}
+
+// Puts a value in the first row, in place of the leftmost greater one. That one is bumped into the
+// next row in the same way, and so on until a value lands at the end of a row. Returns the cell
+// where it landed, which is a new corner.
+pub fn Tableau.insert(edit self, take value: T) -> ignorable Cell fails UnorderedValue {
+  if not has_order(value) { fail UnorderedValue {} }
+  landing = bump_down(edit @rows, value)
+  @size += 1
+  landing
 }
 
 // Prints each row on a line of its own, with the columns lined up.

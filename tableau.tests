@@ -1,3 +1,6 @@
+import random
+import ./model { Small }
+
 fn at(row: Int, column: Int) -> Cell { Cell { row, column } }
 
 fn sample() -> Tableau<Int> {
@@ -49,4 +52,74 @@ test "a flaw says what's wrong, and where" {
 test "a tableau prints with its columns lined up" {
   expect "{Tableau<Int>.from_rows([[1, 2, 10], [3, 11]])}" == " 1  2 10\n 3 11"
   expect "{Tableau<Text>.from_rows([["a", "né"], ["é"]])}" == " a né\n é"
+}
+
+test "from_rows accepts exactly the rows that are a tableau" {
+  sizes = each((1, 2, 1), (2, 1, 2), (2, 2, 1), (3, 2, 0), (3, 1, 1))
+  for values in model.all_sequences(sizes.0 + sizes.1 + sizes.2, 4) {
+    split = sizes.0 + sizes.1
+    var rows: List<List<Int>> = [copy values[..sizes.0], copy values[sizes.0..split]]
+    if sizes.2 > 0 { rows.push(copy values[split..]) }
+    made = some(Tableau.from_rows(rows).rows) catch _ { none }
+    expect made == if model.is_tableau(rows) { some(rows) } else { none }
+  }
+}
+
+// This is the example in section 1.1 of Fulton's "Young Tableaux".
+test "an inserted value bumps a larger one down, until one lands at an edge" {
+  var tableau = sample()
+  expect tableau.insert(2) == at(3, 2)
+  expect tableau.rows == [[1, 2, 2, 2], [2, 3, 3, 5], [4, 4, 5], [5, 6, 6]]
+}
+
+test "equal values share a row, and falling ones make a column" {
+  expect Tableau.of([7, 7, 7]).rows == [[7, 7, 7]]
+  expect Tableau.of([3, 2, 1]).rows == [[1], [2], [3]]
+}
+
+fn expect_inserts_match_the_model(values: [Int]) {
+  var tableau = Tableau<Int>.new(), rows = List<List<Int>>()
+  for value in values {
+    (row, column) = model.insert(edit rows, value)
+    expect tableau.insert(value) == at(row, column) and tableau.is_corner(at(row, column))
+  }
+
+  expect tableau.rows == rows and tableau.size == values.size
+  expect model.is_tableau(tableau.rows) and model.contents(tableau.rows) == values.sorted()
+  expect tableau.row_size(0) == model.longest_nondecreasing(values)
+}
+
+test "insertion follows the rules for any values" (values: List<Int>) {
+  expect_inserts_match_the_model(values)
+}
+
+test "insertion follows the rules for every short sequence" {
+  for values in model.all_sequences(each(0..=6), 4) { expect_inserts_match_the_model(values) }
+}
+
+fn random_values(size: Size, limit: Int) -> List<Int> {
+  var rng = random.new(1)
+  List.filled_by(size, _ => rng.below(limit))
+}
+
+test "insertion follows the rules in long rows" {
+  expect_inserts_match_the_model(random_values(1000, each(2, 10, 1000)))
+}
+
+data Version is Ordered { major: Int, minor: Int }
+
+test "a tableau holds any ordered type" {
+  expect Tableau<Str>.of(["pear", "fig", "plum"]).rows == [["fig", "plum"], ["pear"]]
+  expect Tableau.of([(2, 'a'), (1, 'z')]).rows == [[(1, 'z')], [(2, 'a')]]
+  expect Tableau.of([Version { major: 1, minor: 9 }, Version { major: 2, minor: 0 }]).shape() == [2]
+}
+
+test "a NaN is refused, even inside another value, and changes nothing" {
+  nan = 0.0 / 0.0
+  var numbers = Tableau.of([1.5, F64.infinity()])
+  expect numbers.insert(nan) fails UnorderedValue {}
+  expect numbers == Tableau.of([1.5, F64.infinity()])
+  expect Tableau.of([(1, nan)]) fails UnorderedValue {}
+  expect Tableau<List<F64>>.new().insert([1.0, nan]) fails UnorderedValue {}
+  expect Tableau.of([Frozen.of(nan)]) fails UnorderedValue {}
 }

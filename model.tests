@@ -1,0 +1,53 @@
+// Slow, plain versions of the spec's rules, for the tests to compare the package with. They call
+// nothing of the package's.
+
+// With so few values, generated sequences are full of ties.
+pub type Small = Int where 0 <= it <= 5
+
+pub fn is_tableau(rows: [List<Int>]) -> Bool {
+  for r, row in rows {
+    if row.is_empty() or not row.is_sorted() { return false }
+    if r == 0 { continue }
+    if row.size > rows[r - 1].size { return false }
+    for c, value in row {
+      if rows[r - 1][c] >= value { return false }
+    }
+  }
+
+  true
+}
+
+pub fn contents(rows: [List<Int>]) -> List<Int> { rows.flat_map(row => copy row).sorted() }
+
+// Returns the row and the column where the insertion ended.
+pub fn insert(edit rows: List<List<Int>>, value: Int) -> (Int, Int) {
+  var carried = value, r = 0
+  loop {
+    if r == rows.size { rows.push([]) }
+    c = rows[r].find_where(each => each > carried) else {
+      rows[r].push(carried)
+      return (r, rows[r].size - 1)
+    }
+
+    carried = replace(edit rows[r][c], carried)
+    r += 1
+  }
+}
+
+pub fn longest_nondecreasing(values: [Int]) -> Int {
+  var ending_at = List.filled(values.size, 1)
+  for last in 0..values.size {
+    for before in 0..last {
+      if values[before] <= values[last] {
+        ending_at[last] = max(ending_at[last], ending_at[before] + 1)
+      }
+    }
+  }
+
+  ending_at.max() else 0
+}
+
+// Returns every sequence of the given size whose values are in 0..limit.
+pub fn all_sequences(size: Int, limit: Int) -> List<List<Int>> {
+  List.filled_by(limit.pow(size), n => List.filled_by(size, i => n / limit.pow(i) % limit))
+}

@@ -40,6 +40,12 @@ UnorderedValue is Shown {
   fn text(self) -> Text { "the value has no place in the order" }
 }
 
+pub data NotACorner { cell: Cell }
+
+NotACorner is Shown {
+  fn text(self) -> Text { "{@cell} isn't a corner of the tableau" }
+}
+
 Cell is Shown {
   fn text(self) -> Text { "row {@row}, column {@column}" }
 }
@@ -124,6 +130,15 @@ pub fn Tableau.insert(edit self, take value: T) -> ignorable Cell fails Unordere
   landing = bump_down(edit @rows, value)
   @size += 1
   landing
+}
+
+// Runs an insertion backward from a corner. The corner's value moves up a row, in place of the
+// rightmost smaller one, which moves up in turn. Returns the value that leaves the first row.
+pub fn Tableau.reverse_insert(edit self, corner: Cell) -> T fails NotACorner {
+  if not @is_corner(corner) { fail NotACorner { cell: corner } }
+  value = bump_up(edit @rows, corner.row)
+  @size -= 1
+  value
 }
 
 // Prints each row on a line of its own, with the columns lined up.

@@ -123,3 +123,48 @@ test "a NaN is refused, even inside another value, and changes nothing" {
   expect Tableau<List<F64>>.new().insert([1.0, nan]) fails UnorderedValue {}
   expect Tableau.of([Frozen.of(nan)]) fails UnorderedValue {}
 }
+
+test "reverse insertion bumps values up, until one leaves the first row" {
+  var tableau = sample()
+  expect tableau.reverse_insert(at(3, 1)) == 2
+  expect tableau.rows == [[1, 2, 3, 3], [2, 4, 5, 5], [4, 6, 6], [5]] and tableau.size == 12
+}
+
+test "reverse insertion undoes each insertion, back to the empty tableau" (values: List<Small>) {
+  var tableau = Tableau<Small>.new()
+  landings = values.map(value => tableau.insert(value))
+  for index, landing in reverse landings {
+    expect tableau.reverse_insert(landing) == values[index]
+    expect tableau == Tableau.of(values[..index])
+  }
+}
+
+fn expect_every_corner_reverses(values: [Int]) {
+  whole = Tableau.of(values)
+  for corner in whole.corners() {
+    var tableau = copy whole
+    value = tableau.reverse_insert(corner)
+    expect model.is_tableau(tableau.rows) and tableau.size == values.size - 1
+
+    var rows = copy tableau.rows
+    expect model.insert(edit rows, value) == (corner.row, corner.column) and rows == whole.rows
+  }
+}
+
+test "insertion undoes a reverse insertion from any corner" {
+  for values in model.all_sequences(each(1..=6), 4) { expect_every_corner_reverses(values) }
+}
+
+test "reverse insertion follows the rules in long rows" {
+  expect_every_corner_reverses(random_values(1000, each(2, 10, 1000)))
+}
+
+test "reverse insertion refuses any cell but a corner, and changes nothing" {
+  var tableau = sample()
+  cell = each(at(0, 0), at(0, 3), at(3, 0), at(3, 2), at(4, 0), at(4, -1), at(-1, 0))
+  expect tableau.reverse_insert(cell) fails NotACorner { .. }
+  expect tableau == sample()
+}
+
+expect "{NotACorner { cell: at(0, 3) }}" == "row 0, column 3 isn't a corner of the tableau"
+expect "{UnorderedValue {}}" == "the value has no place in the order"

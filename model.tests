@@ -34,6 +34,21 @@ pub fn insert(edit rows: List<List<Int>>, value: Int) -> (Int, Int) {
   }
 }
 
+// Deletes a cell's value, and returns the row and the column where the hole left the tableau.
+pub fn slide_out(edit rows: List<List<Int>>, r: Int, c: Int) -> (Int, Int) {
+  // Of two equal values, min_by picks the first, which is the one below.
+  neighbors: List<(Int, Int)> = [(r + 1, c), (r, c + 1)]
+  present = neighbors.filter(((i, j)) => i < rows.size and j < rows[i].size)
+  (next_r, next_c) = present.min_by(((i, j)) => rows[i][j]) else {
+    _ = rows[r].remove(c)
+    rows.retain(row => not row.is_empty())
+    return (r, c)
+  }
+
+  rows[r][c] = rows[next_r][next_c]
+  slide_out(edit rows, next_r, next_c)
+}
+
 pub fn longest_nondecreasing(values: [Int]) -> Int {
   var ending_at = List.filled(values.size, 1)
   for last in 0..values.size {

@@ -5,13 +5,16 @@
 
 pub module
 
-part bumping
+part bumping, sliding
 
 // A position in a tableau. The top left cell is row 0, column 0.
 pub data Cell { row: Int, column: Int }
 
 // `rows` runs from top to bottom, and has no empty row. `size` is the number of values.
 pub type Tableau<T: Ordered> { pub readonly rows: List<List<T>>, pub readonly size: Size }
+
+// The value that a slide took out, and the corner that the tableau lost.
+pub data Removal<T> { value: T, vacated: Cell }
 
 // Why some rows aren't a tableau, and the cell where that shows.
 pub type Flaw =
@@ -139,6 +142,16 @@ pub fn Tableau.reverse_insert(edit self, corner: Cell) -> T fails NotACorner {
   value = bump_up(edit @rows, corner.row)
   @size -= 1
   value
+}
+
+// Takes the value out of any cell, and closes the hole by sliding (jeu de taquin). The smaller of
+// the values to the right and below moves into the hole, until the hole reaches a corner. Returns
+// none if the cell is outside the tableau.
+pub fn Tableau.slide_out(edit self, cell: Cell) -> Removal<T>? {
+  if @get(cell) is none { return none }
+  removal = close_hole(edit @rows, cell)
+  @size -= 1
+  removal
 }
 
 // Prints each row on a line of its own, with the columns lined up.

@@ -168,3 +168,82 @@ test "reverse insertion refuses any cell but a corner, and changes nothing" {
 
 expect "{NotACorner { cell: at(0, 3) }}" == "row 0, column 3 isn't a corner of the tableau"
 expect "{UnorderedValue {}}" == "the value has no place in the order"
+
+test "a slide closes the hole with the smaller neighbor, or the lower one in a tie" {
+  var tableau = sample()
+  expect tableau.slide_out(at(0, 0)) == Removal { value: 1, vacated: at(3, 1) }
+  expect tableau.rows == [[2, 2, 2, 3], [3, 4, 5, 5], [4, 6, 6], [5]] and tableau.size == 12
+}
+
+test "sliding out the last value leaves an empty tableau" {
+  var tableau = Tableau<Text>.of(["only"])
+  expect tableau.slide_out(at(0, 0))?.value == "only" and tableau == Tableau<Text>.new()
+}
+
+test "a slide from outside the tableau changes nothing" {
+  var tableau = sample()
+  cell = each(at(-1, 0), at(0, -1), at(0, 4), at(3, 2), at(4, 0), at(Int.max_value(), 0))
+  expect tableau.slide_out(cell) is none and tableau == sample()
+}
+
+fn expect_slide_matches_the_model(edit tableau: Tableau<Int>, cell: Cell) {
+  before = copy tableau.rows
+  var rows = copy before
+  value = before[cell.row][cell.column]
+  (row, column) = model.slide_out(edit rows, cell.row, cell.column)
+  expect tableau.slide_out(cell) == Removal { value, vacated: at(row, column) }
+  expect tableau.rows == rows and model.is_tableau(rows)
+  expect model.contents(rows + [[value]]) == model.contents(before)
+}
+
+test "a slide follows the rules from every cell of every small tableau" {
+  for values in model.all_sequences(each(1..=6), 4) {
+    whole = Tableau.of(values)
+    for row, size in whole.shape() {
+      for column in 0..size {
+        var tableau = copy whole
+        expect_slide_matches_the_model(edit tableau, at(row, column))
+      }
+    }
+  }
+}
+
+// This is a theorem of Schützenberger's, so it checks the slide without relying on the model.
+test "sliding out the top left value is like never inserting it" (values: List<Small>) {
+  var tableau = Tableau.of(values), rest = copy values
+  while tableau.slide_out(at(0, 0)) is some(removal) {
+    _ = rest.remove(rest.find(removal.value) else panic("a value came from nowhere"))
+    expect tableau == Tableau.of(rest)
+  }
+
+  expect rest.is_empty()
+}
+
+// A step's numbers pick one of the corners or cells that there are at the time.
+type Step = insert(Small) | reverse_insert(u8) | slide_out(u8, u8)
+
+test "any mix of edits keeps a tableau" (start: List<Small>, steps: List<Step>) {
+  var tableau = Tableau.of(start.map(value => Int(value)))
+  for step in steps {
+    var rows = copy tableau.rows
+    match step {
+      :insert(value) => {
+        (row, column) = model.insert(edit rows, value)
+        expect tableau.insert(value) == at(row, column) and tableau.rows == rows
+      }
+      :reverse_insert(pick) => if tableau.size > 0 {
+        corners = tableau.corners()
+        value = tableau.reverse_insert(corners[Int(pick) % corners.size])
+        var restored = copy tableau.rows
+        _ = model.insert(edit restored, value)
+        expect restored == rows
+      }
+      :slide_out(row_pick, column_pick) => if tableau.size > 0 {
+        row = Int(row_pick) % rows.size
+        expect_slide_matches_the_model(edit tableau, at(row, Int(column_pick) % rows[row].size))
+      }
+    }
+
+    expect model.is_tableau(tableau.rows) and tableau.size == model.contents(tableau.rows).size
+  }
+}

@@ -5,7 +5,7 @@
 
 pub module
 
-part bumping, sliding
+part bumping, sliding, pair
 
 // A position in a tableau. The top left cell is row 0, column 0.
 pub data Cell { row: Int, column: Int }
@@ -139,7 +139,11 @@ pub fn Tableau.insert(edit self, take value: T) -> ignorable Cell fails Unordere
 // rightmost smaller one, which moves up in turn. Returns the value that leaves the first row.
 pub fn Tableau.reverse_insert(edit self, corner: Cell) -> T fails NotACorner {
   if not @is_corner(corner) { fail NotACorner { cell: corner } }
-  value = bump_up(edit @rows, corner.row)
+  @reverse_insert_from(corner.row)
+}
+
+fn Tableau.reverse_insert_from(edit self, corner_row: Int) -> T {
+  value = bump_up(edit @rows, corner_row)
   @size -= 1
   value
 }

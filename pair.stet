@@ -1,0 +1,89 @@
+// The Robinson-Schensted correspondence, between a sequence and a pair of tableaux.
+part of tableau
+
+// A sequence, held as two tableaux of one shape. `insertion` has its values, and `recording` has
+// the number n in the cell where the nth insertion ended, counting from 1.
+pub type Pair<T: Ordered> {
+  pub readonly insertion: Tableau<T>,
+  pub readonly recording: Tableau<Int>,
+}
+
+// Why two tableaux aren't the pair of any sequence.
+pub type Mismatch = different_shapes | not_standard
+
+Mismatch is Shown {
+  fn text(self) -> Text {
+    match self {
+      :different_shapes => "the two tableaux have different shapes"
+      :not_standard => "the recording tableau doesn't hold each number from 1 to its size once"
+    }
+  }
+}
+
+// Makes the pair of the empty sequence.
+pub fn Pair.new() -> Pair<T> { Pair { insertion: Tableau.new(), recording: Tableau.new() } }
+
+// Makes the pair of a sequence.
+pub fn Pair.of<T: Ordered + Copy>(values: [T]) -> Pair<T> fails UnorderedValue {
+  var pair = Pair<T>.new()
+  for value in values { pair.push(value) }
+  pair
+}
+
+// Joins two tableaux of one shape. The second has to hold each number from 1 to its size once.
+pub fn Pair.from_tableaux(take insertion: Tableau<T>, take recording: Tableau<Int>) -> Pair<T>
+    fails Mismatch {
+  if insertion.shape() != recording.shape() { fail :different_shapes }
+  if not counts_from_one(recording.rows) { fail :not_standard }
+  Pair { insertion, recording }
+}
+
+fn counts_from_one(rows: [List<Int>]) -> Bool {
+  var numbers = List<Int>()
+  for row in rows { numbers.extend(row) }
+  numbers.sort()
+  for index, number in numbers {
+    if number != index + 1 { return false }
+  }
+
+  true
+}
+
+// Adds a value to the end of the sequence, and returns the cell that both tableaux gained.
+pub fn Pair.push(edit self, take value: T) -> ignorable Cell fails UnorderedValue {
+  landing = @insertion.insert(value)
+  record(edit @recording, landing.row)
+  landing
+}
+
+// Takes the last value off the sequence, or returns none if it's empty.
+pub fn Pair.pop(edit self) -> T? {
+  if @recording.size == 0 { return none }
+  row = erase_last_record(edit @recording)
+  @insertion.reverse_insert_from(row)
+}
+
+// Returns the sequence that the pair stands for.
+pub fn Pair.sequence<T: Ordered + Copy>(self) -> List<T> {
+  var rest = copy self, values = List<T>()
+  while rest.pop() is some(value) { values.push(value) }
+  values.reverse()
+  values
+}
+
+// Puts the next number at the end of a row, which may be a new one.
+fn record(edit recording: Tableau<Int>, row: Int) {
+  if row == recording.rows.size { recording.rows.push([]) }
+  recording.rows[row].push(recording.size + 1)
+  recording.size += 1
+}
+
+// Takes out the greatest number, and returns the row that it was in.
+fn erase_last_record(edit recording: Tableau<Int>) -> Int {
+  row = recording.rows.find_where(numbers => numbers.last() == recording.size)
+    else panic("the greatest number of a recording tableau ends a row")
+
+  _ = pop_corner(edit recording.rows, row)
+  recording.size -= 1
+  row
+}

@@ -1,0 +1,20 @@
+// A tour of the package: a sequence becomes a pair of tableaux, comes back, and is edited.
+import tableau { Cell, Pair }
+
+fn main() {
+  sequence = [4, 1, 5, 3, 7, 2, 3, 6, 1]
+  pair = Pair.of(sequence)
+  Console.print("Inserting {sequence} gives\n{pair.insertion}")
+  Console.print("The insertions ended in this order:\n{pair.recording}")
+  Console.print("The longest nondecreasing subsequence has {pair.insertion.row_size(0)} values.")
+  Console.print("The two tableaux give back {pair.sequence()}.")
+
+  var edited = copy pair.insertion
+  landing = edited.insert(2)
+  Console.print("\nInserting 2 ends at {landing}:\n{edited}")
+  Console.print("Reversing from there returns {edited.reverse_insert(landing)}.")
+
+  if edited.slide_out(Cell { row: 0, column: 1 }) is some(removal) {
+    Console.print("\nSliding out the second {removal.value} vacates {removal.vacated}:\n{edited}")
+  }
+}

@@ -1,0 +1,11 @@
+import system { FakeLog, FakeStdout }
+
+test "the demo gets its sequence back, and ends with a slide" {
+  var stdout = FakeStdout.new()
+  code = with Console = edit stdout, Log = FakeLog.new() { main() }
+  printed = stdout.out.utf8_lossy()
+  expect code == 0
+  expect printed.contains("The two tableaux give back [4, 1, 5, 3, 7, 2, 3, 6, 1].\n")
+  expect printed.contains("Reversing from there returns 2.\n")
+  expect printed.ends_with("vacates row 0, column 3:\n1 3 6\n2 5 7\n3\n4\n")
+}

@@ -9,8 +9,22 @@ const nearby = 16
 
 // Inserts a value, and returns the cell that the rows gained.
 fn bump_down<T: Ordered>(edit rows: List<List<T>>, take value: T) -> Cell {
+  proved require is_tableau(rows) and value <= value
+  claim identical(rows, inserted(old rows, old value))
+    and result.row == landing_row(old rows, old value)
+  claim result.column == width(old rows, result.row)
+
   var carried = value, column = size_of_row(rows, 0)
   for row in 0..rows.size {
+    invariant rows.size == (old rows).size and identical(rows[row..], (old rows)[row..])
+    invariant column >= 0 and carried <= carried
+    invariant if row < rows.size and column < rows[row].size { carried < rows[row][column] }
+    invariant identical(
+      inserted(old rows, old value),
+      rows[..row] + inserted((old rows)[row..], carried),
+    )
+    invariant landing_row(old rows, old value) == row + landing_row((old rows)[row..], carried)
+
     column = first_greater(rows[row], carried, min(column, rows[row].size))
     if column == rows[row].size {
       rows[row].push(carried)
@@ -27,8 +41,14 @@ fn bump_down<T: Ordered>(edit rows: List<List<T>>, take value: T) -> Cell {
 // Returns the column of a row's leftmost value that's greater than `value`, or the row's size if
 // none is. The caller knows that the answer is at most `limit`.
 inline fn first_greater<T: Ordered>(row: [T], value: T, limit: Int) -> Int {
+  proved require never_decreases(row) and value <= value
+  proved require 0 <= limit <= row.size and (limit == row.size or value < row[limit])
+  claim result == spot(row, value)
+
   var column = limit
   while column > 0 and value < row[column - 1] {
+    invariant 0 <= column <= limit and (column == row.size or value < row[column])
+
     column -= 1
     if column == limit - nearby { return row[..column].partition_point(each => each <= value) }
   }
@@ -38,11 +58,27 @@ inline fn first_greater<T: Ordered>(row: [T], value: T, limit: Int) -> Int {
 
 // Undoes an insertion that ended in the given row, and returns the value that was inserted.
 fn bump_up<T: Ordered>(edit rows: List<List<T>>, corner_row: Int) -> T {
+  proved require is_tableau(rows) and ends_in_corner(rows, corner_row)
+  claim is_tableau(rows) and result <= result
+  claim identical(inserted(rows, result), old rows) and landing_row(rows, result) == corner_row
+
   var column = rows[corner_row].size - 1
   var carried = pop_corner(edit rows, corner_row)
+  proof unplace_corner(old rows, rows, corner_row)
   for row in reverse 0..corner_row {
+    invariant row <= rows.size and identical(rows[..row], (old rows)[..row])
+    invariant is_tableau(rows[row..]) and carried <= carried
+    invariant identical(inserted(rows[row..], carried), (old rows)[row..])
+    invariant landing_row(rows[row..], carried) == corner_row - row
+    invariant 0 <= column < (old rows)[row].size and identical((old rows)[row][column], carried)
+
+    spec lower = rows[row + 1..]
+    spec bumped = carried
+    proof suffix_is_tableau(old rows, row)
     column = last_smaller(rows[row], carried, column)
+    proof unbump((old rows)[row..], lower, bumped, column)
     swap(edit rows[row][column], edit carried)
+    prove identical(rows[row..], [(old rows)[row].with_item_at(column, bumped)] + lower)
   }
 
   carried
@@ -51,8 +87,14 @@ fn bump_up<T: Ordered>(edit rows: List<List<T>>, corner_row: Int) -> T {
 // Returns the column of a row's rightmost value that's smaller than `value`. The caller knows that
 // the one at `start` is smaller.
 inline fn last_smaller<T: Ordered>(row: [T], value: T, start: Int) -> Int {
+  proved require never_decreases(row) and 0 <= start < row.size and row[start] < value
+  claim 0 <= result < row.size and row[result] < value
+  claim result + 1 == row.size or value <= row[result + 1]
+
   var column = start
   while column + 1 < row.size and row[column + 1] < value {
+    invariant start <= column < row.size and row[column] < value
+
     column += 1
     if column == start + nearby {
       return column + row[column + 1..].partition_point(each => each < value)
@@ -64,6 +106,10 @@ inline fn last_smaller<T: Ordered>(row: [T], value: T, start: Int) -> Int {
 
 // Takes out the corner at the end of a row, and drops the row if that leaves it empty.
 fn pop_corner<T>(edit rows: List<List<T>>, row: Int) -> T {
+  proved require ends_in_corner(rows, row) and every each in rows { each.size > 0 }
+  claim identical(result, (old rows)[row][(old rows)[row].size - 1])
+  claim identical(rows, without_corner(old rows, row))
+
   value = rows[row].pop() else panic("a tableau has no empty row")
   if rows[row].is_empty() { _ = rows.pop() }
   value

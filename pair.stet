@@ -7,6 +7,7 @@ pub type Pair<T: Ordered> {
   pub readonly insertion: Tableau<T>,
   pub readonly recording: Tableau<Int>,
 }
+  claim same_shape(@insertion.rows, @recording.rows) and is_standard(@recording.rows)
 
 // Why two tableaux aren't the pair of any sequence.
 pub type Mismatch = different_shapes | not_standard
@@ -33,15 +34,32 @@ pub fn Pair.of<T: Ordered + Copy>(values: [T]) -> Pair<T> fails UnorderedValue {
 // Joins two tableaux of one shape. The second has to hold each number from 1 to its size once.
 pub fn Pair.from_tableaux(take insertion: Tableau<T>, take recording: Tableau<Int>) -> Pair<T>
     fails Mismatch {
+  claim succeeds
+    == (same_shape((old insertion).rows, (old recording).rows)
+      and is_standard((old recording).rows))
+  claim if succeeds {
+    identical(result.insertion, old insertion) and identical(result.recording, old recording)
+  }
+
   if insertion.shape() != recording.shape() { fail :different_shapes }
   if not counts_from_one(recording.rows) { fail :not_standard }
   Pair { insertion, recording }
 }
 
 fn counts_from_one(rows: [List<Int>]) -> Bool {
+  claim result == is_standard(rows)
+
   var numbers = List<Int>()
-  for row in rows { numbers.extend(row) }
+  for done, row in rows {
+    invariant numbers.size == cell_count(rows[..done])
+    invariant every n: Int { numbers.count_of(n) == copies(rows[..done], n) }
+
+    numbers.extend(row)
+  }
+
   numbers.sort()
+  prove numbers.size == cell_count(rows) and every n: Int { numbers.count_of(n) == copies(rows, n) }
+  proof sorted_counting(numbers)
   for index, number in numbers {
     if number != index + 1 { return false }
   }
@@ -73,16 +91,29 @@ pub fn Pair.sequence<T: Ordered + Copy>(self) -> List<T> {
 
 // Puts the next number at the end of a row, which may be a new one.
 fn record(edit recording: Tableau<Int>, row: Int) {
+  proved require is_standard(recording.rows) and can_grow(recording.rows, row)
+  claim is_standard(recording.rows)
+  claim identical(recording.rows, with_corner(old recording.rows, row, old recording.size + 1))
+
+  proof recording_stays_standard(recording.rows, row)
   if row == recording.rows.size { recording.rows.push([]) }
   recording.rows[row].push(recording.size + 1)
+  prove identical(recording.rows, with_corner(old recording.rows, row, old recording.size + 1))
   recording.size += 1
 }
 
 // Takes out the greatest number, and returns the row that it was in.
 fn erase_last_record(edit recording: Tableau<Int>) -> Int {
+  proved require is_standard(recording.rows) and recording.size > 0
+  claim is_standard(recording.rows) and ends_in_corner(old recording.rows, result)
+  claim identical(recording.rows, without_corner(old recording.rows, result))
+  claim (old recording.rows)[result].last() == old recording.size
+
+  proof greatest_ends_a_row(recording.rows)
   row = recording.rows.find_where(numbers => numbers.last() == recording.size)
     else panic("the greatest number of a recording tableau ends a row")
 
+  proof erasing_stays_standard(recording.rows, row)
   _ = pop_corner(edit recording.rows, row)
   recording.size -= 1
   row

@@ -4,8 +4,21 @@ part of tableau
 // Takes out a cell's value. That value stands in for the hole, and is swapped along until it's in a
 // corner, so no value is copied.
 fn close_hole<T: Ordered>(edit rows: List<List<T>>, cell: Cell) -> Removal<T> {
+  proved require is_tableau(rows) and 0 <= cell.column < width(rows, cell.row)
+  claim is_tableau(rows) and identical(result.value, (old rows)[cell.row][cell.column])
+  claim has_one_more_cell(old rows, rows, result.vacated)
+  claim has_one_more_value(old rows, rows, result.value)
+  claim cell_count(rows) == cell_count(old rows) - 1
+
   var row = cell.row, column = cell.column
   loop {
+    invariant same_shape(rows, old rows) and 0 <= column < width(rows, row)
+    invariant identical(rows[row][column], (old rows)[cell.row][cell.column])
+    invariant is_ordered_around(rows, row, column)
+    invariant cell_count(rows) == cell_count(old rows)
+    invariant every x: T { copies(rows, x) == copies(old rows, x) }
+    decreases (rows.size - row, rows[row].size - column)
+
     has_right = column + 1 < rows[row].size
     has_below = column < size_of_row(rows, row + 1)
 
@@ -17,6 +30,14 @@ fn close_hole<T: Ordered>(edit rows: List<List<T>>, cell: Cell) -> Removal<T> {
       rows[row].swap(column, column + 1)
       column += 1
     } else {
+      proof corner_removal(rows, row, rows[row][column])
+      prove every x: T {
+        copies(rows, x) == copies(without_corner(rows, row), x) + [rows[row][column]].count_of(x)
+      } by {
+        corner_removal(rows, row, x)
+      }
+
+      proof corner_removal_keeps_order(rows, row)
       return Removal { value: pop_corner(edit rows, row), vacated: Cell { row, column } }
     }
   }

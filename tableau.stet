@@ -5,13 +5,15 @@
 
 pub module
 
-part bumping, sliding, pair
+part bumping, sliding, pair, rules
+part proofs/insertion, proofs/removal, proofs/recording
 
 // A position in a tableau. The top left cell is row 0, column 0.
 pub data Cell { row: Int, column: Int }
 
 // `rows` runs from top to bottom, and has no empty row. `size` is the number of values.
 pub type Tableau<T: Ordered> { pub readonly rows: List<List<T>>, pub readonly size: Size }
+  claim is_tableau(@rows) and @size == cell_count(@rows)
 
 // The value that a slide took out, and the corner that the tableau lost.
 pub data Removal<T> { value: T, vacated: Cell }
@@ -64,10 +66,18 @@ pub fn Tableau.of<T: Ordered + Copy>(values: [T]) -> Tableau<T> fails UnorderedV
 
 // Makes the tableau that has just these rows, or fails with the first flaw in them.
 pub fn Tableau.from_rows(take rows: List<List<T>>) -> Tableau<T> fails Flaw {
+  claim succeeds == is_tableau(old rows)
+  claim if succeeds { identical(result.rows, old rows) }
+
   var size = 0
   for row, values in rows {
+    invariant is_tableau(rows[..row]) and size == cell_count(rows[..row])
+
     if values.is_empty() { fail :empty_row(row) }
     for column in 0..values.size {
+      invariant never_decreases(values[..column])
+      invariant row == 0 or fits_under(rows[row - 1], values[..column])
+
       if flaw_at(rows, Cell { row, column }) is some(flaw) { fail flaw }
     }
 
@@ -109,6 +119,8 @@ pub fn Tableau.shape(self) -> List<Int> { @rows.map(row => row.size) }
 
 // A corner is a cell of the tableau that has no value to its right, and none below it.
 pub fn Tableau.is_corner(self, cell: Cell) -> Bool {
+  claim result == (ends_in_corner(@rows, cell.row) and cell.column == @rows[cell.row].size - 1)
+
   0 <= cell.column
     and cell.column == @row_size(cell.row) - 1
     and @row_size(cell.row + 1) <= cell.column
@@ -129,8 +141,22 @@ pub fn Tableau.corners(self) -> List<Cell> {
 // next row in the same way, and so on until a value lands at the end of a row. Returns the cell
 // where it landed, which is a new corner.
 pub fn Tableau.insert(edit self, take value: T) -> ignorable Cell fails UnorderedValue {
+  claim fails == (old value != old value)
+  claim if fails { identical(self, old self) }
+  claim if succeeds {
+    identical(@rows, inserted(old @rows, old value))
+      and result.row == landing_row(old @rows, old value)
+  }
+
+  claim if succeeds {
+    has_one_more_cell(@rows, old @rows, result) and has_one_more_value(@rows, old @rows, old value)
+  }
+
   if not has_order(value) { fail UnorderedValue {} }
+  proof insertion_keeps_order(@rows, value)
+  proof insertion_adds_one(@rows, value)
   landing = bump_down(edit @rows, value)
+  proof insertion_adds_its_value(old @rows, old value, @rows)
   @size += 1
   landing
 }
@@ -138,12 +164,35 @@ pub fn Tableau.insert(edit self, take value: T) -> ignorable Cell fails Unordere
 // Runs an insertion backward from a corner. The corner's value moves up a row, in place of the
 // rightmost smaller one, which moves up in turn. Returns the value that leaves the first row.
 pub fn Tableau.reverse_insert(edit self, corner: Cell) -> T fails NotACorner {
+  claim succeeds == (old self).is_corner(corner)
+  claim if fails { identical(self, old self) }
+
+  // Inserting the result would restore the rows, and end at the same corner.
+  claim if succeeds {
+    identical(inserted(@rows, result), old @rows) and landing_row(@rows, result) == corner.row
+  }
+
+  claim if succeeds {
+    has_one_more_cell(old @rows, @rows, corner) and has_one_more_value(old @rows, @rows, result)
+  }
+
   if not @is_corner(corner) { fail NotACorner { cell: corner } }
   @reverse_insert_from(corner.row)
 }
 
 fn Tableau.reverse_insert_from(edit self, corner_row: Int) -> T {
+  proved require ends_in_corner(@rows, corner_row)
+  claim identical(inserted(@rows, result), old @rows) and landing_row(@rows, result) == corner_row
+  claim has_one_more_cell(old @rows, @rows, Cell {
+    row: corner_row,
+    column: (old @rows)[corner_row].size - 1,
+  })
+
+  claim has_one_more_value(old @rows, @rows, result) and result == result
+
   value = bump_up(edit @rows, corner_row)
+  proof insertion_adds_its_value(@rows, value, old @rows)
+  proof insertion_adds_one(@rows, value)
   @size -= 1
   value
 }
@@ -152,6 +201,15 @@ fn Tableau.reverse_insert_from(edit self, corner_row: Int) -> T {
 // the values to the right and below moves into the hole, until the hole reaches a corner. Returns
 // none if the cell is outside the tableau.
 pub fn Tableau.slide_out(edit self, cell: Cell) -> Removal<T>? {
+  claim (result is none) == ((old self).get(cell) is none)
+  claim if result is some(removal) {
+    identical(removal.value, (old @rows)[cell.row][cell.column])
+      and has_one_more_cell(old @rows, @rows, removal.vacated)
+      and has_one_more_value(old @rows, @rows, removal.value)
+  } else {
+    identical(self, old self)
+  }
+
   if @get(cell) is none { return none }
   removal = close_hole(edit @rows, cell)
   @size -= 1

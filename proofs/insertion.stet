@@ -1,0 +1,86 @@
+// Lemmas about insertion.
+part of tableau
+
+// A row with a value put in its spot.
+spec fn placed<T: Exact + Ordered>(row: [T], value: T) -> List<T> {
+  c = spot(row, value)
+  if c == row.size { row + [value] } else { row.with_item_at(c, value) }
+}
+
+proof fn suffix_is_tableau<T: Exact + Ordered>(rows: [List<T>], start: Int) {
+  require 0 <= start <= rows.size, is_tableau(rows)
+  claim is_tableau(rows[start..])
+}
+
+proof fn stacking_keeps_order<T: Exact + Ordered>(top: List<T>, rest: [List<T>]) {
+  require top.size > 0, never_decreases(top), is_tableau(rest)
+  require rest.size == 0 or fits_under(top, rest[0])
+  claim is_tableau([top] + rest)
+}
+
+proof fn placing_keeps_order<T: Exact + Ordered>(row: [T], value: T) {
+  require never_decreases(row), value <= value
+  claim never_decreases(placed(row, value))
+}
+
+// The value that's bumped from one row can't land further right in the next.
+proof fn bumping_keeps_columns<T: Exact + Ordered>(upper: [T], lower: [T], value: T) {
+  require never_decreases(upper), never_decreases(lower), fits_under(upper, lower)
+  require spot(upper, value) < upper.size
+  claim fits_under(placed(upper, value), placed(lower, upper[spot(upper, value)]))
+
+  prove spot(lower, upper[spot(upper, value)]) <= spot(upper, value)
+}
+
+proof fn insertion_keeps_order<T: Exact + Ordered>(rows: [List<T>], value: T) {
+  require is_tableau(rows), value <= value
+  claim is_tableau(inserted(rows, value))
+  claim identical(
+    inserted(rows, value)[0],
+    if rows.size == 0 { [value] } else { placed(rows[0], value) },
+  )
+
+  if rows.size == 0 { return }
+  c = spot(rows[0], value)
+  suffix_is_tableau(rows, 1)
+  placing_keeps_order(rows[0], value)
+  if c == rows[0].size {
+    stacking_keeps_order(placed(rows[0], value), rows[1..])
+  } else {
+    insertion_keeps_order(rows[1..], rows[0][c])
+    if rows.size > 1 { bumping_keeps_columns(rows[0], rows[1], value) }
+    stacking_keeps_order(placed(rows[0], value), inserted(rows[1..], rows[0][c]))
+  }
+}
+
+proof fn insertion_adds_one<T: Exact + Ordered>(rows: [List<T>], value: T) {
+  spec after = inserted(rows, value)
+  spec landing = landing_row(rows, value)
+  claim after.size == max(rows.size, landing + 1)
+  claim every r in 0..after.size {
+    after[r].size == width(rows, r) + if r == landing { 1 } else { 0 }
+  }
+
+  claim cell_count(after) == cell_count(rows) + 1
+
+  if rows.size == 0 { return }
+  c = spot(rows[0], value)
+  if c < rows[0].size { insertion_adds_one(rows[1..], rows[0][c]) }
+}
+
+proof fn insertion_keeps_values<T: Exact + Ordered>(rows: [List<T>], value: T, x: T) {
+  claim copies(inserted(rows, value), x) == copies(rows, x) + [value].count_of(x)
+
+  if rows.size == 0 { return }
+  c = spot(rows[0], value)
+  if c < rows[0].size { insertion_keeps_values(rows[1..], rows[0][c], x) }
+}
+
+proof fn insertion_adds_its_value<T: Ordered>(rows: [List<T>], value: T, after: [List<T>]) {
+  require identical(after, inserted(rows, value))
+  claim has_one_more_value(after, rows, value)
+
+  prove every x: T { copies(after, x) == copies(rows, x) + [value].count_of(x) } by {
+    insertion_keeps_values(rows, value, x)
+  }
+}

@@ -1,0 +1,95 @@
+// The terms that the package's claims are written in. None of this is compiled.
+part of tableau
+
+// Rows never decrease, columns strictly increase, and no row is longer than the one above it.
+pub spec fn is_tableau<T: Exact + Ordered>(rows: [List<T>]) -> Bool {
+  (every r in 0..rows.size { rows[r].size > 0 and never_decreases(rows[r]) })
+    and every r in 1..rows.size { fits_under(rows[r - 1], rows[r]) }
+}
+
+// This compares each value with itself too, which rules out a NaN.
+pub spec fn never_decreases<T: Exact + Ordered>(row: [T]) -> Bool {
+  every j in 0..row.size {
+    every i in 0..=j { row[i] <= row[j] }
+  }
+}
+
+spec fn fits_under<T: Exact + Ordered>(upper: [T], lower: [T]) -> Bool {
+  lower.size <= upper.size and every c in 0..lower.size { upper[c] < lower[c] }
+}
+
+// The size of a row, which is 0 if there's no such row.
+pub spec fn width<T: Exact>(rows: [List<T>], r: Int) -> Int {
+  if 0 <= r < rows.size { rows[r].size } else { 0 }
+}
+
+pub spec fn same_shape<T: Exact, U: Exact>(a: [List<T>], b: [List<U>]) -> Bool {
+  a.size == b.size and every r in 0..a.size { a[r].size == b[r].size }
+}
+
+// The row's last cell has no cell below it.
+pub spec fn ends_in_corner<T: Exact>(rows: [List<T>], r: Int) -> Bool {
+  0 <= r < rows.size and width(rows, r + 1) < rows[r].size
+}
+
+// `larger` has the shape of `smaller` and one more cell, which is the given one.
+pub spec fn has_one_more_cell<T: Exact>(larger: [List<T>], smaller: [List<T>], cell: Cell) -> Bool {
+  0 <= cell.row < larger.size
+    and larger.size == max(smaller.size, cell.row + 1)
+    and cell.column == width(smaller, cell.row)
+    and every r in 0..larger.size {
+      larger[r].size == width(smaller, r) + if r == cell.row { 1 } else { 0 }
+    }
+}
+
+pub spec fn cell_count<T: Exact>(rows: [List<T>]) -> Int { rows.sum(row => row.size) }
+
+// How many cells hold the value.
+pub spec fn copies<T: Exact>(rows: [List<T>], value: T) -> Int {
+  rows.sum(row => row.count_of(value))
+}
+
+// `larger` holds the values of `smaller`, and one more, which is the given one.
+pub spec fn has_one_more_value<T>(larger: [List<T>], smaller: [List<T>], value: T) -> Bool {
+  every x: T {
+    copies(larger, x) == copies(smaller, x) + if identical(x, value) { 1 } else { 0 }
+  }
+}
+
+// The rows hold each number from 1 to their size once, and nothing else.
+pub spec fn is_standard(rows: [List<Int>]) -> Bool {
+  every n: Int {
+    copies(rows, n) == if 1 <= n <= cell_count(rows) { 1 } else { 0 }
+  }
+}
+
+// The rows with a value added to the end of one, or to a new one below the rest.
+pub spec fn with_corner<T: Exact>(rows: [List<T>], r: Int, value: T) -> List<List<T>> {
+  if 0 <= r < rows.size { rows.with_item_at(r, rows[r] + [value]) } else { rows + [[value]] }
+}
+
+// Where a value goes in a row: in place of the leftmost greater one, or else at the end.
+spec fn spot<T: Exact + Ordered>(row: [T], value: T) -> Int {
+  claim 0 <= result <= row.size
+  claim every c in 0..result { not (value < row[c]) }
+  claim result == row.size or value < row[result]
+
+  row.find_where(each => value < each) else row.size
+}
+
+// The rows after a value is inserted.
+pub spec fn inserted<T: Exact + Ordered>(rows: [List<T>], value: T) -> List<List<T>> {
+  if rows.size == 0 { return [[value]] }
+  c = spot(rows[0], value)
+  if c == rows[0].size { return [rows[0] + [value]] + rows[1..] }
+  [rows[0].with_item_at(c, value)] + inserted(rows[1..], rows[0][c])
+}
+
+// The row in which that insertion ends.
+pub spec fn landing_row<T: Exact + Ordered>(rows: [List<T>], value: T) -> Int {
+  claim 0 <= result <= rows.size
+
+  if rows.size == 0 { return 0 }
+  c = spot(rows[0], value)
+  if c == rows[0].size { 0 } else { 1 + landing_row(rows[1..], rows[0][c]) }
+}

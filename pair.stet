@@ -26,8 +26,16 @@ pub fn Pair.new() -> Pair<T> { Pair { insertion: Tableau.new(), recording: Table
 
 // Makes the pair of a sequence.
 pub fn Pair.of<T: Ordered + Copy>(values: [T]) -> Pair<T> fails UnorderedValue {
+  claim succeeds == all_have_order(values)
+  claim if succeeds { result.stands_for(values) }
+
   var pair = Pair<T>.new()
-  for value in values { pair.push(value) }
+  for done, value in values {
+    invariant pair.stands_for(values[..done])
+
+    pair.push(value)
+  }
+
   pair
 }
 
@@ -69,6 +77,14 @@ fn counts_from_one(rows: [List<Int>]) -> Bool {
 
 // Adds a value to the end of the sequence, and returns the cell that both tableaux gained.
 pub fn Pair.push(edit self, take value: T) -> ignorable Cell fails UnorderedValue {
+  claim fails == (old value != old value)
+  claim if succeeds {
+    is_next_pair(old self, old value, self)
+      and has_one_more_cell(@recording.rows, old @recording.rows, result)
+  } else {
+    identical(self, old self)
+  }
+
   landing = @insertion.insert(value)
   record(edit @recording, landing.row)
   landing
@@ -76,6 +92,13 @@ pub fn Pair.push(edit self, take value: T) -> ignorable Cell fails UnorderedValu
 
 // Takes the last value off the sequence, or returns none if it's empty.
 pub fn Pair.pop(edit self) -> T? {
+  claim (result is none) == (old @recording.size == 0)
+  claim if result is some(value) {
+    is_next_pair(self, value, old self)
+  } else {
+    identical(self, old self)
+  }
+
   if @recording.size == 0 { return none }
   row = erase_last_record(edit @recording)
   @insertion.reverse_insert_from(row)
@@ -83,8 +106,22 @@ pub fn Pair.pop(edit self) -> T? {
 
 // Returns the sequence that the pair stands for.
 pub fn Pair.sequence<T: Ordered + Copy>(self) -> List<T> {
+  claim @stands_for(result)
+
   var rest = copy self, values = List<T>()
-  while rest.pop() is some(value) { values.push(value) }
+  while rest.pop() is some(value) {
+    invariant all_have_order(values)
+    invariant identical(@insertion.rows, insert_all(rest.insertion.rows, values.reversed()))
+    invariant @recording.rows
+      == record_all(rest.insertion.rows, rest.recording.rows, values.reversed())
+    decreases rest.recording.size
+
+    proof first_then_rest(rest.insertion.rows, rest.recording.rows, value, values.reversed())
+    prove identical((values + [value]).reversed(), [value] + values.reversed())
+    values.push(value)
+  }
+
+  prove rest.recording.rows.size == 0
   values.reverse()
   values
 }

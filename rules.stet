@@ -93,3 +93,45 @@ pub spec fn landing_row<T: Exact + Ordered>(rows: [List<T>], value: T) -> Int {
   c = spot(rows[0], value)
   if c == rows[0].size { 0 } else { 1 + landing_row(rows[1..], rows[0][c]) }
 }
+
+// The rows after each value is inserted in turn.
+pub spec fn insert_all<T: Exact + Ordered>(rows: [List<T>], values: [T]) -> List<List<T>> {
+  if values.size == 0 { return copy rows }
+  last = values.size - 1
+  inserted(insert_all(rows, values[..last]), values[last])
+}
+
+// The recording of those insertions. Each puts the next number in the row where it ended.
+pub spec fn record_all<T: Exact + Ordered>(
+  rows: [List<T>],
+  recording: [List<Int>],
+  values: [T],
+) -> List<List<Int>> {
+  if values.size == 0 { return copy recording }
+  last = values.size - 1
+  earlier = record_all(rows, recording, values[..last])
+  landing = landing_row(insert_all(rows, values[..last]), values[last])
+  with_corner(earlier, landing, cell_count(earlier) + 1)
+}
+
+// No value is a NaN, or holds one.
+pub spec fn all_have_order<T: Exact + Ordered>(values: [T]) -> Bool {
+  every value in values { value <= value }
+}
+
+// Inserting the value into the first pair, and recording where that ends, makes the second.
+pub spec fn is_next_pair<T: Ordered>(before: Pair<T>, value: T, after: Pair<T>) -> Bool {
+  landing = landing_row(before.insertion.rows, value)
+  value <= value
+    and identical(after.insertion.rows, inserted(before.insertion.rows, value))
+    and after.recording.rows
+      == with_corner(before.recording.rows, landing, before.recording.size + 1)
+    and after.recording.size == before.recording.size + 1
+}
+
+// The pair is the one that inserting these values makes.
+pub spec fn Pair.stands_for(self, values: [T]) -> Bool {
+  all_have_order(values)
+    and identical(@insertion.rows, insert_all([], values))
+    and @recording.rows == record_all([], [], values)
+}

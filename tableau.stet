@@ -6,7 +6,7 @@
 pub module
 
 part bumping, sliding, pair, rules
-part proofs/insertion, proofs/removal, proofs/recording
+part proofs/insertion, proofs/removal, proofs/recording, proofs/round_trip
 
 // A position in a tableau. The top left cell is row 0, column 0.
 pub data Cell { row: Int, column: Int }
@@ -59,8 +59,17 @@ pub fn Tableau.new() -> Tableau<T> { Tableau { rows: [], size: 0 } }
 
 // Makes the tableau that results from inserting each value in turn.
 pub fn Tableau.of<T: Ordered + Copy>(values: [T]) -> Tableau<T> fails UnorderedValue {
+  claim succeeds == all_have_order(values)
+  claim if succeeds { identical(result.rows, insert_all([], values)) }
+
   var tableau = Tableau<T>.new()
-  for value in values { tableau.insert(value) }
+  for done, value in values {
+    invariant all_have_order(values[..done])
+      and identical(tableau.rows, insert_all([], values[..done]))
+
+    tableau.insert(value)
+  }
+
   tableau
 }
 

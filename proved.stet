@@ -1,0 +1,27 @@
+// Laws about several calls, each stated on a function that makes them. This file is only here for
+// its proofs, and the package's users can't import it.
+import ./tableau { Pair, Tableau, all_have_order, insertion_is_one_to_one, pairing_is_one_to_one }
+
+// The pair of tableaux always gives back the original sequence, from nothing but its rows.
+pub fn round_trip<T: Ordered + Copy>(values: [T]) -> List<T> {
+  claim if all_have_order(values) { succeeds and identical(result, values) }
+
+  pair = Pair.of(values)
+  insertion = Tableau.from_rows(pair.insertion.rows)
+  recording = Tableau.from_rows(pair.recording.rows)
+  recovered = Pair.from_tableaux(insertion, recording).sequence()
+  proof pairing_is_one_to_one(recovered, values)
+  recovered
+}
+
+// Reverse insertion, from the cell where an insertion ended, undoes that insertion.
+pub fn insert_then_reverse<T: Ordered + Copy + Owned>(edit edited: Tableau<T>, value: T) -> T {
+  claim if value == value {
+    succeeds and identical(result, value) and identical(edited, old edited)
+  }
+
+  landing = edited.insert(value)
+  recovered = edited.reverse_insert(landing)
+  proof insertion_is_one_to_one(edited.rows, recovered, old edited.rows, value)
+  recovered
+}

@@ -28,6 +28,9 @@ pub fn Pair.new() -> Pair<T> { Pair { insertion: Tableau.new(), recording: Table
 pub fn Pair.of<T: Ordered + Copy>(values: [T]) -> Pair<T> fails UnorderedValue {
   claim succeeds == all_have_order(values)
   claim if succeeds { result.stands_for(values) }
+  claim if succeeds {
+    is_longest_nondecreasing(values, width(result.insertion.rows, 0))
+  }
 
   var pair = Pair<T>.new()
   for done, value in values {
@@ -36,6 +39,7 @@ pub fn Pair.of<T: Ordered + Copy>(values: [T]) -> Pair<T> fails UnorderedValue {
     pair.push(value)
   }
 
+  proof first_row_is_longest(values)
   pair
 }
 

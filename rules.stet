@@ -135,3 +135,18 @@ pub spec fn Pair.stands_for(self, values: [T]) -> Bool {
     and identical(@insertion.rows, insert_all([], values))
     and @recording.rows == record_all([], [], values)
 }
+
+// The values at these positions, which increase, are a nondecreasing subsequence.
+pub spec fn picks_nondecreasing<T: Exact + Ordered>(values: [T], picks: [Int]) -> Bool {
+  (every pick in picks { 0 <= pick < values.size }) and every i in 1..picks.size {
+    picks[i - 1] < picks[i] and values[picks[i - 1]] <= values[picks[i]]
+  }
+}
+
+// Some nondecreasing subsequence has this many values, and none has more.
+pub spec fn is_longest_nondecreasing<T: Exact + Ordered>(values: [T], size: Int) -> Bool {
+  (any picks: List<Int> { picks_nondecreasing(values, picks) and picks.size == size })
+    and every picks: List<Int> {
+      if picks_nondecreasing(values, picks) { picks.size <= size }
+    }
+}

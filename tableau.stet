@@ -6,7 +6,7 @@
 pub module
 
 part bumping, sliding, pair, rules
-part proofs/insertion, proofs/removal, proofs/recording, proofs/round_trip
+part proofs/insertion, proofs/removal, proofs/recording, proofs/round_trip, proofs/subsequences
 
 // A position in a tableau. The top left cell is row 0, column 0.
 pub data Cell { row: Int, column: Int }
@@ -61,6 +61,7 @@ pub fn Tableau.new() -> Tableau<T> { Tableau { rows: [], size: 0 } }
 pub fn Tableau.of<T: Ordered + Copy>(values: [T]) -> Tableau<T> fails UnorderedValue {
   claim succeeds == all_have_order(values)
   claim if succeeds { identical(result.rows, insert_all([], values)) }
+  claim if succeeds { is_longest_nondecreasing(values, width(result.rows, 0)) }
 
   var tableau = Tableau<T>.new()
   for done, value in values {
@@ -70,6 +71,7 @@ pub fn Tableau.of<T: Ordered + Copy>(values: [T]) -> Tableau<T> fails UnorderedV
     tableau.insert(value)
   }
 
+  proof first_row_is_longest(values)
   tableau
 }
 

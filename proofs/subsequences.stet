@@ -1,0 +1,100 @@
+// Schensted's theorem. Column c of the first row holds the smallest value that ends a nondecreasing
+// subsequence of c + 1 values, so the row is as long as the longest one.
+part of tableau
+
+spec fn first_row<T: Exact + Ordered>(values: [T]) -> List<T> {
+  claim result.size <= values.size
+
+  if values.size == 0 { return [] }
+  last = values.size - 1
+  placed(first_row(values[..last]), values[last])
+}
+
+proof fn first_row_is_first<T: Exact + Ordered>(values: [T]) {
+  require all_have_order(values)
+
+  spec rows = insert_all([], values)
+  claim identical(first_row(values), if rows.size == 0 { [] } else { rows[0] })
+  claim never_decreases(first_row(values))
+
+  facts_of_a_sequence(values)
+  if values.size == 0 { return }
+  last = values.size - 1
+  first_row_is_first(values[..last])
+  facts_of_a_sequence(values[..last])
+  insertion_keeps_order(insert_all([], values[..last]), values[last])
+}
+
+// No subsequence is longer than the first row, or ends lower than the row's value for its size.
+proof fn first_row_bounds<T: Exact + Ordered>(values: [T], picks: [Int]) {
+  require all_have_order(values), picks_nondecreasing(values, picks)
+  decreases values.size
+
+  spec row = first_row(values)
+  claim picks.size <= row.size
+  claim picks.size == 0 or row[picks.size - 1] <= values[picks[picks.size - 1]]
+
+  if picks.size == 0 { return }
+  last = values.size - 1
+  end = picks.size - 1
+  first_row_is_first(values[..last])
+  last_pick_is_greatest(values, picks)
+  if picks[end] < last {
+    first_row_bounds(values[..last], picks)
+  } else {
+    first_row_bounds(values[..last], picks[..end])
+    prove end <= spot(first_row(values[..last]), values[last])
+  }
+}
+
+proof fn last_pick_is_greatest<T: Exact + Ordered>(values: [T], picks: [Int]) {
+  require picks_nondecreasing(values, picks)
+  claim every i in 0..picks.size - 1 { picks[i] < picks[picks.size - 1] }
+
+  if picks.size > 1 { last_pick_is_greatest(values, picks[..picks.size - 1]) }
+}
+
+// The positions of a subsequence of the given size, which ends in the first row's value for that
+// size.
+spec fn example_picks<T: Exact + Ordered>(values: [T], size: Int) -> List<Int> {
+  if values.size == 0 or size == 0 { return [] }
+  last = values.size - 1
+  if spot(first_row(values[..last]), values[last]) == size - 1 {
+    example_picks(values[..last], size - 1) + [last]
+  } else {
+    example_picks(values[..last], size)
+  }
+}
+
+proof fn first_row_is_reached<T: Exact + Ordered>(values: [T], size: Int) {
+  require all_have_order(values), 0 <= size <= first_row(values).size
+  decreases values.size
+
+  spec picks = example_picks(values, size)
+  claim picks.size == size and picks_nondecreasing(values, picks)
+  claim size == 0 or identical(values[picks[size - 1]], first_row(values)[size - 1])
+
+  if size == 0 { return }
+  last = values.size - 1
+  first_row_is_first(values[..last])
+  if spot(first_row(values[..last]), values[last]) == size - 1 {
+    first_row_is_reached(values[..last], size - 1)
+  } else {
+    first_row_is_reached(values[..last], size)
+  }
+}
+
+proof fn first_row_is_longest<T: Exact + Ordered>(values: [T]) {
+  require all_have_order(values), values.size <= Size.max_items()
+  claim is_longest_nondecreasing(values, width(insert_all([], values), 0))
+
+  size = first_row(values).size
+  first_row_is_first(values)
+  first_row_is_reached(values, size)
+  prove any picks: List<Int> { picks_nondecreasing(values, picks) and picks.size == size }
+  prove every picks: List<Int> {
+    if picks_nondecreasing(values, picks) { picks.size <= size }
+  } by {
+    first_row_bounds(values, picks)
+  }
+}

@@ -1,6 +1,8 @@
 // Laws about several calls, each stated on a function that makes them. This file is only here for
 // its proofs, and the package's users can't import it.
-import ./tableau { Pair, Tableau, all_have_order, insertion_is_one_to_one, pairing_is_one_to_one }
+import ./tableau {
+  Cell, Pair, Tableau, all_have_order, insertion_is_one_to_one, pairing_is_one_to_one,
+}
 
 // The pair of tableaux always gives back the original sequence, from nothing but its rows.
 pub fn round_trip<T: Ordered + Copy>(values: [T]) -> List<T> {
@@ -24,4 +26,15 @@ pub fn insert_then_reverse<T: Ordered + Copy + Owned>(edit edited: Tableau<T>, v
   recovered = edited.reverse_insert(landing)
   proof insertion_is_one_to_one(edited.rows, recovered, old edited.rows, value)
   recovered
+}
+
+// Generic code is only proved for the types that it's called with, so these call all of it.
+pub fn for_ints(values: [Int], cell: Cell) { call_everything(values, cell) }
+pub fn for_floats(values: [F64], cell: Cell) { call_everything(values, cell) }
+pub fn for_texts(values: [Text], cell: Cell) { call_everything(values, cell) }
+
+fn call_everything<T: Ordered + Copy + Owned>(values: [T], cell: Cell) {
+  var edited = Tableau.of(round_trip(values))
+  for value in values { _ = insert_then_reverse(edit edited, value) }
+  _ = edited.slide_out(cell)
 }

@@ -114,12 +114,19 @@ fn has_order<T: Ordered>(value: T) -> Bool { value == value }
 
 // Returns the value in a cell, or none if the cell is outside the tableau.
 pub fn Tableau.get(self, cell: Cell) -> read T? {
+  claim (result is not none) == (0 <= cell.column < width(@rows, cell.row))
+  claim if result is some(value) { identical(value, @rows[cell.row][cell.column]) }
+
   row = try @rows.get(cell.row)
   row.get(cell.column)
 }
 
 // Returns the number of values in a row, which is 0 if there's no such row.
-pub fn Tableau.row_size(self, row: Int) -> Size { size_of_row(@rows, row) }
+pub fn Tableau.row_size(self, row: Int) -> Size {
+  claim result == width(@rows, row)
+
+  size_of_row(@rows, row)
+}
 
 fn size_of_row<T>(rows: [List<T>], row: Int) -> Size {
   if 0 <= row < rows.size { rows[row].size } else { 0 }
@@ -212,7 +219,7 @@ fn Tableau.reverse_insert_from(edit self, corner_row: Int) -> T {
 // the values to the right and below moves into the hole, until the hole reaches a corner. Returns
 // none if the cell is outside the tableau.
 pub fn Tableau.slide_out(edit self, cell: Cell) -> Removal<T>? {
-  claim (result is none) == ((old self).get(cell) is none)
+  claim (result is not none) == (0 <= cell.column < width(old @rows, cell.row))
   claim if result is some(removal) {
     identical(removal.value, (old @rows)[cell.row][cell.column])
       and has_one_more_cell(old @rows, @rows, removal.vacated)

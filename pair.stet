@@ -110,6 +110,8 @@ pub fn Pair.pop(edit self) -> T? {
 
 // Returns the sequence that the pair stands for.
 pub fn Pair.sequence<T: Ordered + Copy>(self) -> List<T> {
+  claim never panics
+  claim terminates
   claim @stands_for(result)
 
   var rest = copy self, values = List<T>()

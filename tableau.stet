@@ -5,6 +5,8 @@
 
 pub module
 
+must only panic explicitly
+
 part bumping, sliding, pair, rules
 part proofs/insertion, proofs/removal, proofs/recording, proofs/round_trip, proofs/subsequences
 
@@ -80,7 +82,7 @@ pub fn Tableau.from_rows(take rows: List<List<T>>) -> Tableau<T> fails Flaw {
   claim succeeds == is_tableau(old rows)
   claim if succeeds { identical(result.rows, old rows) }
 
-  var size = 0
+  var size: Size = 0
   for row, values in rows {
     invariant is_tableau(rows[..row]) and size == cell_count(rows[..row])
 
@@ -92,13 +94,15 @@ pub fn Tableau.from_rows(take rows: List<List<T>>) -> Tableau<T> fails Flaw {
       if flaw_at(rows, Cell { row, column }) is some(flaw) { fail flaw }
     }
 
-    size += values.size
+    size = Size.of(size + values.size) else panic("memory holds fewer than 2^56 values")
   }
 
   Tableau { rows, size }
 }
 
 fn flaw_at<T: Ordered>(rows: [List<T>], cell: Cell) -> Flaw? {
+  require 0 <= cell.row < rows.size, 0 <= cell.column < rows[cell.row].size
+
   Cell { row, column } = cell
   value = rows[row][column]
   if not has_order(value) { return :unordered_value(cell) }
@@ -159,6 +163,7 @@ pub fn Tableau.corners(self) -> List<Cell> {
 // next row in the same way, and so on until a value lands at the end of a row. Returns the cell
 // where it landed, which is a new corner.
 pub fn Tableau.insert(edit self, take value: T) -> ignorable Cell fails UnorderedValue {
+  claim terminates
   claim fails == (old value != old value)
   claim if fails { identical(self, old self) }
   claim if succeeds {
@@ -182,6 +187,8 @@ pub fn Tableau.insert(edit self, take value: T) -> ignorable Cell fails Unordere
 // Runs an insertion backward from a corner. The corner's value moves up a row, in place of the
 // rightmost smaller one, which moves up in turn. Returns the value that leaves the first row.
 pub fn Tableau.reverse_insert(edit self, corner: Cell) -> T fails NotACorner {
+  claim never panics
+  claim terminates
   claim succeeds == (old self).is_corner(corner)
   claim if fails { identical(self, old self) }
 
@@ -219,6 +226,8 @@ fn Tableau.reverse_insert_from(edit self, corner_row: Int) -> T {
 // the values to the right and below moves into the hole, until the hole reaches a corner. Returns
 // none if the cell is outside the tableau.
 pub fn Tableau.slide_out(edit self, cell: Cell) -> Removal<T>? {
+  claim never panics
+  claim terminates
   claim (result is not none) == (0 <= cell.column < width(old @rows, cell.row))
   claim if result is some(removal) {
     identical(removal.value, (old @rows)[cell.row][cell.column])

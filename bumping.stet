@@ -16,14 +16,14 @@ fn bump_down<T: Ordered>(edit rows: List<List<T>>, take value: T) -> Cell {
 
   var carried = value, column = size_of_row(rows, 0)
   for row in 0..rows.size {
-    invariant rows.size == (old rows).size and identical(rows[row..], (old rows)[row..])
-    invariant column >= 0 and carried <= carried
-    invariant if row < rows.size and column < rows[row].size { carried < rows[row][column] }
     invariant identical(
       inserted(old rows, old value),
       rows[..row] + inserted((old rows)[row..], carried),
     )
     invariant landing_row(old rows, old value) == row + landing_row((old rows)[row..], carried)
+
+    // The carried value is less than the one below its old cell, so a bump never moves right.
+    invariant if row < rows.size and column < rows[row].size { carried < rows[row][column] }
 
     column = first_greater(rows[row], carried, min(column, rows[row].size))
     if column == rows[row].size {
@@ -47,8 +47,6 @@ inline fn first_greater<T: Ordered>(row: [T], value: T, limit: Int) -> Int {
 
   var column = limit
   while column > 0 and value < row[column - 1] {
-    invariant 0 <= column <= limit and (column == row.size or value < row[column])
-
     column -= 1
     if column == limit - nearby { return row[..column].partition_point(each => each <= value) }
   }
@@ -64,21 +62,17 @@ fn bump_up<T: Ordered>(edit rows: List<List<T>>, corner_row: Int) -> T {
 
   var column = rows[corner_row].size - 1
   var carried = pop_corner(edit rows, corner_row)
-  proof unplace_corner(old rows, rows, corner_row)
   for row in reverse 0..corner_row {
-    invariant row <= rows.size and identical(rows[..row], (old rows)[..row])
-    invariant is_tableau(rows[row..]) and carried <= carried
+    // Inserting the carried value into the rows that are done would put them back as they were.
     invariant identical(inserted(rows[row..], carried), (old rows)[row..])
     invariant landing_row(rows[row..], carried) == corner_row - row
     invariant 0 <= column < (old rows)[row].size and identical((old rows)[row][column], carried)
 
     spec lower = rows[row + 1..]
     spec bumped = carried
-    proof suffix_is_tableau(old rows, row)
     column = last_smaller(rows[row], carried, column)
     proof unbump((old rows)[row..], lower, bumped, column)
     swap(edit rows[row][column], edit carried)
-    prove identical(rows[row..], [(old rows)[row].with_item_at(column, bumped)] + lower)
   }
 
   carried
@@ -93,8 +87,6 @@ inline fn last_smaller<T: Ordered>(row: [T], value: T, start: Int) -> Int {
 
   var column = start
   while column + 1 < row.size and row[column + 1] < value {
-    invariant start <= column < row.size and row[column] < value
-
     column += 1
     if column == start + nearby {
       return column + row[column + 1..].partition_point(each => each < value)

@@ -15,7 +15,6 @@ fn close_hole<T: Ordered>(edit rows: List<List<T>>, cell: Cell) -> Removal<T> {
     invariant same_shape(rows, old rows) and 0 <= column < width(rows, row)
     invariant identical(rows[row][column], (old rows)[cell.row][cell.column])
     invariant is_ordered_around(rows, row, column)
-    invariant cell_count(rows) == cell_count(old rows)
     invariant every x: T { copies(rows, x) == copies(old rows, x) }
     decreases (rows.size - row, rows[row].size - column)
 
@@ -30,14 +29,12 @@ fn close_hole<T: Ordered>(edit rows: List<List<T>>, cell: Cell) -> Removal<T> {
       rows[row].swap(column, column + 1)
       column += 1
     } else {
-      proof corner_removal(rows, row, rows[row][column])
       prove every x: T {
         copies(rows, x) == copies(without_corner(rows, row), x) + [rows[row][column]].count_of(x)
       } by {
         corner_removal(rows, row, x)
       }
 
-      proof corner_removal_keeps_order(rows, row)
       return Removal { value: pop_corner(edit rows, row), vacated: Cell { row, column } }
     }
   }

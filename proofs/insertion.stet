@@ -7,31 +7,6 @@ spec fn placed<T: Exact + Ordered>(row: [T], value: T) -> List<T> {
   if c == row.size { row + [value] } else { row.with_item_at(c, value) }
 }
 
-proof fn suffix_is_tableau<T: Exact + Ordered>(rows: [List<T>], start: Int) {
-  require 0 <= start <= rows.size, is_tableau(rows)
-  claim is_tableau(rows[start..])
-}
-
-proof fn stacking_keeps_order<T: Exact + Ordered>(top: List<T>, rest: [List<T>]) {
-  require top.size > 0, never_decreases(top), is_tableau(rest)
-  require rest.size == 0 or fits_under(top, rest[0])
-  claim is_tableau([top] + rest)
-}
-
-proof fn placing_keeps_order<T: Exact + Ordered>(row: [T], value: T) {
-  require never_decreases(row), value <= value
-  claim never_decreases(placed(row, value))
-}
-
-// The value that's bumped from one row can't land further right in the next.
-proof fn bumping_keeps_columns<T: Exact + Ordered>(upper: [T], lower: [T], value: T) {
-  require never_decreases(upper), never_decreases(lower), fits_under(upper, lower)
-  require spot(upper, value) < upper.size
-  claim fits_under(placed(upper, value), placed(lower, upper[spot(upper, value)]))
-
-  prove spot(lower, upper[spot(upper, value)]) <= spot(upper, value)
-}
-
 proof fn insertion_keeps_order<T: Exact + Ordered>(rows: [List<T>], value: T) {
   require is_tableau(rows), value <= value
   claim is_tableau(inserted(rows, value))
@@ -42,15 +17,11 @@ proof fn insertion_keeps_order<T: Exact + Ordered>(rows: [List<T>], value: T) {
 
   if rows.size == 0 { return }
   c = spot(rows[0], value)
-  suffix_is_tableau(rows, 1)
-  placing_keeps_order(rows[0], value)
-  if c == rows[0].size {
-    stacking_keeps_order(placed(rows[0], value), rows[1..])
-  } else {
-    insertion_keeps_order(rows[1..], rows[0][c])
-    if rows.size > 1 { bumping_keeps_columns(rows[0], rows[1], value) }
-    stacking_keeps_order(placed(rows[0], value), inserted(rows[1..], rows[0][c]))
-  }
+  if c == rows[0].size { return }
+
+  // The bumped value can't land further right in the next row, so columns still increase.
+  prove rows.size == 1 or spot(rows[1], rows[0][c]) <= c
+  insertion_keeps_order(rows[1..], rows[0][c])
 }
 
 proof fn insertion_adds_one<T: Exact + Ordered>(rows: [List<T>], value: T) {

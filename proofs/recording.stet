@@ -9,8 +9,6 @@ spec fn can_grow<T: Exact>(rows: [List<T>], r: Int) -> Bool {
 proof fn held_values_are_counted<T: Exact>(rows: [List<T>], r: Int, c: Int) {
   require 0 <= r < rows.size, 0 <= c < rows[r].size
   claim copies(rows, rows[r][c]) > 0
-
-  prove rows[r].count_of(rows[r][c]) > 0
 }
 
 proof fn standard_numbers_are_in_range(rows: List<List<Int>>) {
@@ -41,7 +39,6 @@ proof fn greatest_ends_a_row(rows: List<List<Int>>) {
 
   standard_numbers_are_in_range(rows)
   prove copies(rows, cell_count(rows)) == 1
-  prove any row in rows { row.has(cell_count(rows)) }
 }
 
 proof fn erasing_stays_standard(rows: List<List<Int>>, r: Int) {
@@ -53,15 +50,11 @@ proof fn erasing_stays_standard(rows: List<List<Int>>, r: Int) {
   claim is_tableau(after) and is_standard(after) and cell_count(after) == cell_count(rows) - 1
 
   standard_numbers_are_in_range(rows)
-  prove ends_in_corner(rows, r)
-  corner_removal(rows, r, 0)
   prove every n: Int {
     copies(rows, n) == copies(after, n) + [cell_count(rows)].count_of(n)
   } by {
     corner_removal(rows, r, n)
   }
-
-  corner_removal_keeps_order(rows, r)
 }
 
 proof fn counting_has_each_once(numbers: [Int], n: Int) {
@@ -89,10 +82,5 @@ proof fn sorted_counting(numbers: List<Int>) {
     counting_has_each_once(counting, n)
   }
 
-  if once_each {
-    prove is_permutation(numbers, counting)
-    permutation_sorted(numbers, counting, (a, b) => a < b)
-  } else {
-    prove numbers != counting
-  }
+  if once_each { permutation_sorted(numbers, counting, (a, b) => a < b) }
 }

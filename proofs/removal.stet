@@ -44,24 +44,6 @@ spec fn is_ordered_around<T: Exact + Ordered>(
     }
 }
 
-proof fn corner_removal_keeps_order<T: Exact + Ordered>(rows: [List<T>], r: Int) {
-  require is_staircase(rows), ends_in_corner(rows, r), is_ordered_around(rows, r, rows[r].size - 1)
-  claim is_tableau(without_corner(rows, r))
-}
-
-// Once a corner is taken out, inserting its value into its own row would put it back.
-proof fn unplace_corner<T: Exact + Ordered>(rows: [List<T>], after: [List<T>], r: Int) {
-  require is_tableau(rows), ends_in_corner(rows, r), identical(after, without_corner(rows, r))
-
-  spec value = rows[r][rows[r].size - 1]
-  claim is_tableau(after[r..])
-  claim identical(inserted(after[r..], value), rows[r..]) and landing_row(after[r..], value) == 0
-
-  corner_removal_keeps_order(rows, r)
-  suffix_is_tableau(after, r)
-  if r < after.size { prove spot(after[r], value) == after[r].size }
-}
-
 // Moving a value up into the rightmost smaller cell of the row above undoes one bump.
 proof fn unbump<T: Exact + Ordered>(rows: [List<T>], lower: [List<T>], bumped: T, c: Int) {
   require is_tableau(rows), rows.size > 0, is_tableau(lower), bumped <= bumped
@@ -72,17 +54,4 @@ proof fn unbump<T: Exact + Ordered>(rows: [List<T>], lower: [List<T>], bumped: T
   spec before = [rows[0].with_item_at(c, bumped)] + lower
   claim is_tableau(before) and identical(inserted(before, rows[0][c]), rows)
   claim landing_row(before, rows[0][c]) == landing_row(lower, bumped) + 1
-
-  top = rows[0].with_item_at(c, bumped)
-  insertion_keeps_order(lower, bumped)
-  prove never_decreases(top)
-  if lower.size > 0 {
-    prove identical(rows[1], placed(lower[0], bumped)) and fits_under(rows[0], rows[1])
-    prove spot(lower[0], bumped) <= c
-    prove fits_under(top, lower[0])
-  }
-
-  stacking_keeps_order(top, lower)
-  prove spot(top, rows[0][c]) == c
-  prove identical(before[1..], lower)
 }

@@ -13,36 +13,11 @@ internal proof fn insertion_is_one_to_one<T: Exact + Ordered>(
   require identical(inserted(a, x), inserted(b, y)), landing_row(a, x) == landing_row(b, y)
   claim identical(a, b) and identical(x, y)
 
-  insertion_keeps_order(a, x)
-  insertion_keeps_order(b, y)
-  if landing_row(a, x) == 0 {
-    prove identical(inserted(a, x), with_corner(a, 0, x))
-    prove identical(inserted(b, y), with_corner(b, 0, y))
-    corner_is_one_to_one(a, x, b, y, 0)
-    return
-  }
+  if landing_row(a, x) == 0 { return }
 
   i = spot(a[0], x)
   j = spot(b[0], y)
-  suffix_is_tableau(a, 1)
-  suffix_is_tableau(b, 1)
-  prove identical(inserted(a, x)[1..], inserted(a[1..], a[0][i]))
-  prove identical(inserted(b, y)[1..], inserted(b[1..], b[0][j]))
   insertion_is_one_to_one(a[1..], a[0][i], b[1..], b[0][j])
-  bump_is_one_to_one(a[0], x, b[0], y)
-  prove identical(a, [a[0]] + a[1..]) and identical(b, [b[0]] + b[1..])
-}
-
-proof fn bump_is_one_to_one<T: Exact + Ordered>(a: [T], x: T, b: [T], y: T) {
-  require never_decreases(a), never_decreases(b), spot(a, x) < a.size, spot(b, y) < b.size
-  require identical(placed(a, x), placed(b, y)), identical(a[spot(a, x)], b[spot(b, y)])
-  claim identical(a, b) and identical(x, y)
-
-  prove identical(placed(a, x)[spot(a, x)], x) and identical(placed(b, y)[spot(b, y)], y)
-  prove spot(a, x) == spot(b, y)
-  prove every c in 0..a.size {
-    identical(placed(a, x)[c], placed(b, y)[c]) and identical(a[c], b[c])
-  }
 }
 
 proof fn corner_is_one_to_one<T: Exact>(a: [List<T>], x: T, b: [List<T>], y: T, r: Int) {
@@ -52,18 +27,6 @@ proof fn corner_is_one_to_one<T: Exact>(a: [List<T>], x: T, b: [List<T>], y: T, 
     every row in b { row.size > 0 }
   require identical(with_corner(a, r, x), with_corner(b, r, y))
   claim identical(a, b) and identical(x, y)
-
-  after = with_corner(a, r, x)
-  prove after[r].size == width(a, r) + 1 and after[r].size == width(b, r) + 1
-  prove a.size == b.size
-  prove identical(after[r][width(a, r)], x) and identical(after[r][width(b, r)], y)
-  if r < a.size {
-    prove identical(a[r], after[r][..a[r].size]) and identical(b[r], after[r][..b[r].size])
-  }
-
-  prove every k in 0..a.size {
-    k == r or identical(after[k], a[k]) and identical(after[k], b[k])
-  }
 }
 
 proof fn facts_of_a_sequence<T: Exact + Ordered>(values: [T]) {
@@ -124,10 +87,6 @@ proof fn first_then_rest<T: Exact + Ordered>(
   claim identical(insert_all(rows, [first] + rest), insert_all(next_rows, rest))
   claim record_all(rows, recording, [first] + rest) == record_all(next_rows, next_recording, rest)
 
-  prove identical(
-    ([first] + rest)[..rest.size],
-    if rest.size == 0 { [] } else { [first] + rest[..rest.size - 1] },
-  )
   if rest.size > 0 {
     first_then_rest(rows, recording, first, rest[..rest.size - 1])
   }

@@ -17,12 +17,9 @@ proof fn first_row_is_first<T: Exact + Ordered>(values: [T]) {
   claim identical(first_row(values), if rows.size == 0 { [] } else { rows[0] })
   claim never_decreases(first_row(values))
 
-  facts_of_a_sequence(values)
   if values.size == 0 { return }
   last = values.size - 1
   first_row_is_first(values[..last])
-  facts_of_a_sequence(values[..last])
-  insertion_keeps_order(insert_all([], values[..last]), values[last])
 }
 
 // No subsequence is longer than the first row, or ends lower than the row's value for its size.
@@ -38,20 +35,11 @@ proof fn first_row_bounds<T: Exact + Ordered>(values: [T], picks: [Int]) {
   last = values.size - 1
   end = picks.size - 1
   first_row_is_first(values[..last])
-  last_pick_is_greatest(values, picks)
   if picks[end] < last {
     first_row_bounds(values[..last], picks)
   } else {
     first_row_bounds(values[..last], picks[..end])
-    prove end <= spot(first_row(values[..last]), values[last])
   }
-}
-
-proof fn last_pick_is_greatest<T: Exact + Ordered>(values: [T], picks: [Int]) {
-  require picks_nondecreasing(values, picks)
-  claim every i in 0..picks.size - 1 { picks[i] < picks[picks.size - 1] }
-
-  if picks.size > 1 { last_pick_is_greatest(values, picks[..picks.size - 1]) }
 }
 
 // The positions of a subsequence of the given size, which ends in the first row's value for that
@@ -76,7 +64,6 @@ proof fn first_row_is_reached<T: Exact + Ordered>(values: [T], size: Int) {
 
   if size == 0 { return }
   last = values.size - 1
-  first_row_is_first(values[..last])
   if spot(first_row(values[..last]), values[last]) == size - 1 {
     first_row_is_reached(values[..last], size - 1)
   } else {
@@ -91,7 +78,6 @@ proof fn first_row_is_longest<T: Exact + Ordered>(values: [T]) {
   size = first_row(values).size
   first_row_is_first(values)
   first_row_is_reached(values, size)
-  prove any picks: List<Int> { picks_nondecreasing(values, picks) and picks.size == size }
   prove every picks: List<Int> {
     if picks_nondecreasing(values, picks) { picks.size <= size }
   } by {

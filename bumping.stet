@@ -1,4 +1,4 @@
-// Row insertion and its reverse, on a tableau's bare rows.
+// Row insertion and its reverse.
 //
 // On its way down, a bump never moves right, and it seldom moves far left. So each row is searched
 // from the column where the last one was, first a few cells in turn and then by halves.
@@ -8,42 +8,47 @@ part of tableau
 const nearby = 16
 
 // Inserts a value, and returns the cell that the rows gained.
-fn bump_down<T: Ordered>(edit rows: List<List<T>>, take value: T) -> Cell {
-  proved require is_tableau(rows) and value <= value
-  claim identical(rows, inserted(old rows, old value))
-    and result.row == landing_row(old rows, old value)
-  claim result.column == width(old rows, result.row)
+fn Tableau.bump_down(edit self, take value: T) -> Cell {
+  require has_order(value)
+  claim identical(@rows, inserted(old @rows, old value))
+    and result.row == landing_row(old @rows, old value)
+  claim result.column == width(old @rows, result.row)
 
-  var carried = value, column = size_of_row(rows, 0)
-  for row in 0..rows.size {
+  proof insertion_keeps_order(@rows, value)
+  proof insertion_adds_one(@rows, value)
+  @size = Size.of(@size + 1) else too_many_values()
+  var carried = value, column = size_of_row(@rows, 0)
+  for row in 0..@rows.size {
     invariant identical(
-      inserted(old rows, old value),
-      rows[..row] + inserted((old rows)[row..], carried),
+      inserted(old @rows, old value),
+      @rows[..row] + inserted((old @rows)[row..], carried),
     )
-    invariant landing_row(old rows, old value) == row + landing_row((old rows)[row..], carried)
+    invariant landing_row(old @rows, old value) == row + landing_row((old @rows)[row..], carried)
 
     // The carried value is less than the one below its old cell, so a bump never moves right.
-    invariant if row < rows.size and column < rows[row].size { carried < rows[row][column] }
+    invariant if row < @rows.size and column < @rows[row].size { carried < @rows[row][column] }
 
-    column = first_greater(rows[row], carried, min(column, rows[row].size))
-    if column == rows[row].size {
-      rows[row].push(carried)
+    column = first_greater(@rows[row], carried, min(column, @rows[row].size))
+    if column == @rows[row].size {
+      @rows[row].push(carried)
       return Cell { row, column }
     }
 
-    swap(edit rows[row][column], edit carried)
+    swap(edit @rows[row][column], edit carried)
   }
 
-  rows.push([carried])
-  Cell { row: rows.size - 1, column: 0 }
+  @rows.push([carried])
+  Cell { row: @rows.size - 1, column: 0 }
 }
 
 // Returns the column of a row's leftmost value that's greater than `value`, or the row's size if
 // none is. The caller knows that the answer is at most `limit`.
 inline fn first_greater<T: Ordered>(row: [T], value: T, limit: Int) -> Int {
-  proved require never_decreases(row) and value <= value
-  proved require 0 <= limit <= row.size and (limit == row.size or value < row[limit])
-  claim result == spot(row, value)
+  require 0 <= limit <= row.size
+  claim 0 <= result <= limit
+  claim if never_decreases(row) and value <= value and (limit == row.size or value < row[limit]) {
+    result == spot(row, value)
+  }
 
   var column = limit
   while column > 0 and value < row[column - 1] {
@@ -55,35 +60,39 @@ inline fn first_greater<T: Ordered>(row: [T], value: T, limit: Int) -> Int {
 }
 
 // Undoes an insertion that ended in the given row, and returns the value that was inserted.
-fn bump_up<T: Ordered>(edit rows: List<List<T>>, corner_row: Int) -> T {
-  proved require is_tableau(rows) and ends_in_corner(rows, corner_row)
-  claim is_tableau(rows) and result <= result
-  claim identical(inserted(rows, result), old rows) and landing_row(rows, result) == corner_row
+fn Tableau.bump_up(edit self, corner_row: Int) -> T {
+  require 0 <= corner_row < @rows.size, @row_size(corner_row + 1) < @row_size(corner_row)
+  claim has_order(result)
+  claim identical(inserted(@rows, result), old @rows) and landing_row(@rows, result) == corner_row
 
-  var column = rows[corner_row].size - 1
-  var carried = pop_corner(edit rows, corner_row)
+  var column = @rows[corner_row].size - 1
+  var carried = pop_corner(edit @rows, corner_row)
   for row in reverse 0..corner_row {
     // Inserting the carried value into the rows that are done would put them back as they were.
-    invariant identical(inserted(rows[row..], carried), (old rows)[row..])
-    invariant landing_row(rows[row..], carried) == corner_row - row
-    invariant 0 <= column < (old rows)[row].size and identical((old rows)[row][column], carried)
+    invariant identical(inserted(@rows[row..], carried), (old @rows)[row..])
+    invariant landing_row(@rows[row..], carried) == corner_row - row
+    invariant 0 <= column < (old @rows)[row].size and identical((old @rows)[row][column], carried)
 
-    spec lower = rows[row + 1..]
+    spec lower = @rows[row + 1..]
     spec bumped = carried
-    column = last_smaller(rows[row], carried, column)
-    proof unbump((old rows)[row..], lower, bumped, column)
-    swap(edit rows[row][column], edit carried)
+    column = last_smaller(@rows[row], carried, column)
+    proof unbump((old @rows)[row..], lower, bumped, column)
+    swap(edit @rows[row][column], edit carried)
   }
 
+  proof insertion_adds_one(@rows, carried)
+  @size -= 1
   carried
 }
 
 // Returns the column of a row's rightmost value that's smaller than `value`. The caller knows that
 // the one at `start` is smaller.
 inline fn last_smaller<T: Ordered>(row: [T], value: T, start: Int) -> Int {
-  proved require never_decreases(row) and 0 <= start < row.size and row[start] < value
-  claim 0 <= result < row.size and row[result] < value
-  claim result + 1 == row.size or value <= row[result + 1]
+  require 0 <= start < row.size
+  claim start <= result < row.size
+  claim if never_decreases(row) and row[start] < value {
+    row[result] < value and (result + 1 == row.size or value <= row[result + 1])
+  }
 
   var column = start
   while column + 1 < row.size and row[column + 1] < value {
@@ -98,9 +107,11 @@ inline fn last_smaller<T: Ordered>(row: [T], value: T, start: Int) -> Int {
 
 // Takes out the corner at the end of a row, and drops the row if that leaves it empty.
 fn pop_corner<T>(edit rows: List<List<T>>, row: Int) -> T {
-  proved require ends_in_corner(rows, row) and every each in rows { each.size > 0 }
+  require 0 <= row < rows.size
   claim identical(result, (old rows)[row][(old rows)[row].size - 1])
-  claim identical(rows, without_corner(old rows, row))
+  claim if is_staircase(old rows) and ends_in_corner(old rows, row) {
+    identical(rows, without_corner(old rows, row))
+  }
 
   value = rows[row].pop() else panic("a tableau has no empty row")
   if rows[row].is_empty() { _ = rows.pop() }

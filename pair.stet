@@ -80,6 +80,7 @@ fn counts_from_one(rows: [List<Int>]) -> Bool {
 
 // Adds a value to the end of the sequence, and returns the cell that both tableaux gained.
 pub fn Pair.push(edit self, take value: T) -> ignorable Cell fails UnorderedValue {
+  claim never panics except [too_many_values]
   claim fails == (old value != old value)
   claim if succeeds {
     is_next_pair(old self, old value, self)
@@ -89,12 +90,17 @@ pub fn Pair.push(edit self, take value: T) -> ignorable Cell fails UnorderedValu
   }
 
   landing = @insertion.insert(value)
-  record(edit @recording, landing.row)
+  proof recording_stays_standard(@recording.rows, landing.row)
+  if landing.row == @recording.rows.size { @recording.rows.push([]) }
+  @recording.rows[landing.row].push(@recording.size + 1)
+  @recording.size = Size.of(@recording.size + 1) else too_many_values()
+  prove @recording.rows == with_corner(old @recording.rows, landing.row, @recording.size)
   landing
 }
 
 // Takes the last value off the sequence, or returns none if it's empty.
 pub fn Pair.pop(edit self) -> T? {
+  claim never panics
   claim (result is none) == (old @recording.size == 0)
   claim if result is some(value) {
     is_next_pair(self, value, old self)
@@ -103,8 +109,16 @@ pub fn Pair.pop(edit self) -> T? {
   }
 
   if @recording.size == 0 { return none }
-  row = erase_last_record(edit @recording)
-  @insertion.reverse_insert_from(row)
+  proof greatest_ends_a_row(@recording.rows)
+  row = @recording.rows.find_where(numbers => numbers.last() == @recording.size)
+    else panic("the greatest number of a recording tableau ends a row")
+
+  proof erasing_stays_standard(@recording.rows, row)
+  _ = pop_corner(edit @recording.rows, row)
+  @recording.size -= 1
+  value = @insertion.bump_up(row)
+  proof insertion_adds_one(@insertion.rows, value)
+  value
 }
 
 // Returns the sequence that the pair stands for.
@@ -129,33 +143,4 @@ pub fn Pair.sequence<T: Ordered + Copy>(self) -> List<T> {
   prove rest.recording.rows.size == 0
   values.reverse()
   values
-}
-
-// Puts the next number at the end of a row, which may be a new one.
-fn record(edit recording: Tableau<Int>, row: Int) {
-  proved require is_standard(recording.rows) and can_grow(recording.rows, row)
-  claim is_standard(recording.rows)
-  claim identical(recording.rows, with_corner(old recording.rows, row, old recording.size + 1))
-
-  proof recording_stays_standard(recording.rows, row)
-  if row == recording.rows.size { recording.rows.push([]) }
-  recording.rows[row].push(recording.size + 1)
-  recording.size += 1
-}
-
-// Takes out the greatest number, and returns the row that it was in.
-fn erase_last_record(edit recording: Tableau<Int>) -> Int {
-  proved require is_standard(recording.rows) and recording.size > 0
-  claim is_standard(recording.rows) and ends_in_corner(old recording.rows, result)
-  claim identical(recording.rows, without_corner(old recording.rows, result))
-  claim (old recording.rows)[result].last() == old recording.size
-
-  proof greatest_ends_a_row(recording.rows)
-  row = recording.rows.find_where(numbers => numbers.last() == recording.size)
-    else panic("the greatest number of a recording tableau ends a row")
-
-  proof erasing_stays_standard(recording.rows, row)
-  _ = pop_corner(edit recording.rows, row)
-  recording.size -= 1
-  row
 }

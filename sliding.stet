@@ -1,41 +1,41 @@
-// Sliding deletion, on a tableau's bare rows.
+// Sliding deletion.
 part of tableau
 
 // Takes out a cell's value. That value stands in for the hole, and is swapped along until it's in a
 // corner, so no value is copied.
-fn close_hole<T: Ordered>(edit rows: List<List<T>>, cell: Cell) -> Removal<T> {
-  proved require is_tableau(rows) and 0 <= cell.column < width(rows, cell.row)
-  claim is_tableau(rows) and identical(result.value, (old rows)[cell.row][cell.column])
-  claim has_one_more_cell(old rows, rows, result.vacated)
-  claim has_one_more_value(old rows, rows, result.value)
-  claim cell_count(rows) == cell_count(old rows) - 1
+fn Tableau.close_hole(edit self, cell: Cell) -> Removal<T> {
+  require 0 <= cell.column < @row_size(cell.row)
+  claim identical(result.value, (old @rows)[cell.row][cell.column])
+  claim has_one_more_cell(old @rows, @rows, result.vacated)
+  claim has_one_more_value(old @rows, @rows, result.value)
 
   var row = cell.row, column = cell.column
   loop {
-    invariant same_shape(rows, old rows) and 0 <= column < width(rows, row)
-    invariant identical(rows[row][column], (old rows)[cell.row][cell.column])
-    invariant is_ordered_around(rows, row, column)
-    invariant every x: T { copies(rows, x) == copies(old rows, x) }
-    decreases (rows.size - row, rows[row].size - column)
+    invariant same_shape(@rows, old @rows) and 0 <= column < width(@rows, row)
+    invariant identical(@rows[row][column], (old @rows)[cell.row][cell.column])
+    invariant is_ordered_around(@rows, row, column)
+    invariant every x: T { copies(@rows, x) == copies(old @rows, x) }
+    decreases (@rows.size - row, @rows[row].size - column)
 
-    has_right = column + 1 < rows[row].size
-    has_below = column < size_of_row(rows, row + 1)
+    has_right = column + 1 < @rows[row].size
+    has_below = column < size_of_row(@rows, row + 1)
 
     // In a tie the lower value moves, or else the two would end up in one column.
-    if has_below and (not has_right or rows[row + 1][column] <= rows[row][column + 1]) {
-      swap(edit rows[row][column], edit rows[row + 1][column])
+    if has_below and (not has_right or @rows[row + 1][column] <= @rows[row][column + 1]) {
+      swap(edit @rows[row][column], edit @rows[row + 1][column])
       row += 1
     } else if has_right {
-      rows[row].swap(column, column + 1)
+      @rows[row].swap(column, column + 1)
       column += 1
     } else {
       prove every x: T {
-        copies(rows, x) == copies(without_corner(rows, row), x) + [rows[row][column]].count_of(x)
+        copies(@rows, x) == copies(without_corner(@rows, row), x) + [@rows[row][column]].count_of(x)
       } by {
-        corner_removal(rows, row, x)
+        corner_removal(@rows, row, x)
       }
 
-      return Removal { value: pop_corner(edit rows, row), vacated: Cell { row, column } }
+      @size -= 1
+      return Removal { value: pop_corner(edit @rows, row), vacated: Cell { row, column } }
     }
   }
 }

@@ -5,7 +5,9 @@
 
 pub module
 
-must only panic explicitly
+// Keep `must` lines and `proved require` out of this package. Either makes each user's release
+// prove the claims again for that user's type of value, and for a type such as (Str, List<F64>)
+// that fails.
 
 part bumping, sliding, pair, rules
 part proofs/insertion, proofs/removal, proofs/recording, proofs/round_trip, proofs/subsequences
@@ -79,6 +81,7 @@ pub fn Tableau.of<T: Ordered + Copy>(values: [T]) -> Tableau<T> fails UnorderedV
 
 // Makes the tableau that has just these rows, or fails with the first flaw in them.
 pub fn Tableau.from_rows(take rows: List<List<T>>) -> Tableau<T> fails Flaw {
+  claim never panics except [too_many_values]
   claim succeeds == is_tableau(old rows)
   claim if succeeds { identical(result.rows, old rows) }
 
@@ -94,7 +97,7 @@ pub fn Tableau.from_rows(take rows: List<List<T>>) -> Tableau<T> fails Flaw {
       if flaw_at(rows, Cell { row, column }) is some(flaw) { fail flaw }
     }
 
-    size = Size.of(size + values.size) else panic("memory holds fewer than 2^56 values")
+    size = Size.of(size + values.size) else too_many_values()
   }
 
   Tableau { rows, size }
@@ -112,6 +115,8 @@ fn flaw_at<T: Ordered>(rows: [List<T>], cell: Cell) -> Flaw? {
   if value <= rows[row - 1][column] { return :not_greater_than_above(cell) }
   none
 }
+
+fn too_many_values() -> never { panic("memory holds fewer than 2^56 values") }
 
 // This is false only for a NaN, or a value that holds one.
 fn has_order<T: Ordered>(value: T) -> Bool { value == value }
@@ -163,6 +168,7 @@ pub fn Tableau.corners(self) -> List<Cell> {
 // next row in the same way, and so on until a value lands at the end of a row. Returns the cell
 // where it landed, which is a new corner.
 pub fn Tableau.insert(edit self, take value: T) -> ignorable Cell fails UnorderedValue {
+  claim never panics except [too_many_values]
   claim terminates
   claim fails == (old value != old value)
   claim if fails { identical(self, old self) }
@@ -176,11 +182,9 @@ pub fn Tableau.insert(edit self, take value: T) -> ignorable Cell fails Unordere
   }
 
   if not has_order(value) { fail UnorderedValue {} }
-  proof insertion_keeps_order(@rows, value)
   proof insertion_adds_one(@rows, value)
-  landing = bump_down(edit @rows, value)
+  landing = @bump_down(value)
   proof insertion_adds_its_value(old @rows, old value, @rows)
-  @size += 1
   landing
 }
 
@@ -202,23 +206,9 @@ pub fn Tableau.reverse_insert(edit self, corner: Cell) -> T fails NotACorner {
   }
 
   if not @is_corner(corner) { fail NotACorner { cell: corner } }
-  @reverse_insert_from(corner.row)
-}
-
-fn Tableau.reverse_insert_from(edit self, corner_row: Int) -> T {
-  proved require ends_in_corner(@rows, corner_row)
-  claim identical(inserted(@rows, result), old @rows) and landing_row(@rows, result) == corner_row
-  claim has_one_more_cell(old @rows, @rows, Cell {
-    row: corner_row,
-    column: (old @rows)[corner_row].size - 1,
-  })
-
-  claim has_one_more_value(old @rows, @rows, result) and result == result
-
-  value = bump_up(edit @rows, corner_row)
-  proof insertion_adds_its_value(@rows, value, old @rows)
+  value = @bump_up(corner.row)
   proof insertion_adds_one(@rows, value)
-  @size -= 1
+  proof insertion_adds_its_value(@rows, value, old @rows)
   value
 }
 
@@ -238,9 +228,7 @@ pub fn Tableau.slide_out(edit self, cell: Cell) -> Removal<T>? {
   }
 
   if @get(cell) is none { return none }
-  removal = close_hole(edit @rows, cell)
-  @size -= 1
-  removal
+  @close_hole(cell)
 }
 
 // Prints each row on a line of its own, with the columns lined up.

@@ -11,8 +11,15 @@ proof fn held_values_are_counted<T: Exact>(rows: [List<T>], r: Int, c: Int) {
   claim copies(rows, rows[r][c]) > 0
 }
 
+// A proof's numbers have no limit, but `is_standard` only counts those that code can hold.
+spec fn has_only_ints(rows: [List<Int>]) -> Bool {
+  every row in rows {
+    every n in row { Int.min_value() <= n <= Int.max_value() }
+  }
+}
+
 proof fn standard_numbers_are_in_range(rows: List<List<Int>>) {
-  require is_standard(rows)
+  require has_only_ints(rows), is_standard(rows)
   claim every row in rows {
     every n in row { 1 <= n <= cell_count(rows) }
   }
@@ -25,7 +32,7 @@ proof fn standard_numbers_are_in_range(rows: List<List<Int>>) {
 }
 
 proof fn recording_stays_standard(rows: List<List<Int>>, r: Int) {
-  require is_tableau(rows), is_standard(rows), can_grow(rows, r)
+  require is_tableau(rows), has_only_ints(rows), is_standard(rows), can_grow(rows, r)
 
   spec after = with_corner(rows, r, cell_count(rows) + 1)
   claim is_tableau(after) and is_standard(after) and cell_count(after) == cell_count(rows) + 1
@@ -34,7 +41,10 @@ proof fn recording_stays_standard(rows: List<List<Int>>, r: Int) {
 }
 
 proof fn greatest_ends_a_row(rows: List<List<Int>>) {
-  require is_tableau(rows), is_standard(rows), 0 < cell_count(rows) <= Int.max_value()
+  require is_tableau(rows),
+    has_only_ints(rows),
+    is_standard(rows),
+    0 < cell_count(rows) <= Int.max_value()
   claim any row in rows { row.last() == cell_count(rows) }
 
   standard_numbers_are_in_range(rows)
@@ -42,7 +52,7 @@ proof fn greatest_ends_a_row(rows: List<List<Int>>) {
 }
 
 proof fn erasing_stays_standard(rows: List<List<Int>>, r: Int) {
-  require is_tableau(rows), is_standard(rows), 0 <= r < rows.size
+  require is_tableau(rows), has_only_ints(rows), is_standard(rows), 0 <= r < rows.size
   require rows[r].last() == cell_count(rows)
   claim ends_in_corner(rows, r)
 

@@ -14,3 +14,9 @@
 4. The pair of tableaux always gives back the original sequence.
 5. After insertions alone, the first row is as long as the input's longest nondecreasing subsequence.
 6. A call that's refused changes nothing.
+
+## Other rules that a user would notice
+- Equal values keep their identity: 0.0 and -0.0 come back from a pair in the places where they were.
+- `from_rows` refuses an empty row, even a last one. The empty tableau has no rows.
+- A tableau prints one row to a line, with every value right-aligned to the widest, and no newline
+  at the end.

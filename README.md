@@ -54,8 +54,8 @@ A NaN, or a value that holds one, has no place in the order, so inserting it fai
 ## Speed
 An insertion or its reverse makes at most one binary search in each row, and a slide takes a step
 for each row and column that it crosses. A million shuffled Ints go into a pair, or come out, in
-about 7 seconds. The worst case is a falling sequence, whose time grows with the square of its size:
-20,000 values take about 0.3 seconds.
+7 to 9 seconds. The worst case is a falling sequence, whose time grows with the square of its size:
+20,000 values take about half a second.
 
 ## What's proved
 These are proved for Int, F64 and Text, and for calls that don't run out of memory.

@@ -1,5 +1,5 @@
 // A tour of the package: a sequence becomes a pair of tableaux, comes back, and is edited.
-import tableau { Cell, Pair }
+import tableau { Cell, Pair, Tableau }
 
 fn main() {
   sequence = [4, 1, 5, 3, 7, 2, 3, 6, 1]
@@ -7,9 +7,14 @@ fn main() {
   Console.print("Inserting {sequence} gives\n{pair.insertion}")
   Console.print("The insertions ended in this order:\n{pair.recording}")
   Console.print("The longest nondecreasing subsequence has {pair.insertion.row_size(0)} values.")
-  Console.print("The two tableaux give back {pair.sequence()}.")
 
-  var edited = copy pair.insertion
+  // The rows are all that has to be kept.
+  insertion = Tableau.from_rows(pair.insertion.rows)
+  recording = Tableau.from_rows(pair.recording.rows)
+  recovered = Pair.from_tableaux(insertion, recording).sequence()
+  Console.print("The two tableaux give back {recovered}.")
+
+  var edited = Tableau.of(sequence)
   landing = edited.insert(2)
   Console.print("\nInserting 2 ends at {landing}:\n{edited}")
   Console.print("Reversing from there returns {edited.reverse_insert(landing)}.")

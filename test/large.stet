@@ -35,8 +35,10 @@ fn run(kind: Kind, size: Size) {
   if pair.sequence() != values { fail WrongAnswer { kind, step: "round trip" } }
   recovered = Clock.monotonic()
 
+  var rest = Tableau.of(values)
+  if rest != pair.insertion { fail WrongAnswer { kind, step: "insertion" } }
+
   // The top left value is always the smallest.
-  var rest = copy pair.insertion
   for smallest in values.sorted().first_items(slides) {
     removal = rest.slide_out(Cell { row: 0, column: 0 })
     if removal?.value != smallest { fail WrongAnswer { kind, step: "slide" } }

@@ -28,6 +28,13 @@ pub fn insert_then_reverse<T: Ordered + Copy + Owned>(edit edited: Tableau<T>, v
   recovered
 }
 
+// Reverse insertion accepts each cell that `corners` lists.
+pub fn reverse_from_listed_corner<T: Ordered>(edit edited: Tableau<T>, pick: Size) {
+  claim succeeds
+
+  if edited.corners().get(pick) is some(corner) { _ = edited.reverse_insert(corner) }
+}
+
 // Generic code is only proved for the types that it's called with, so these call all of it.
 pub fn for_ints(values: [Int], cell: Cell) { call_everything(values, cell) }
 pub fn for_floats(values: [F64], cell: Cell) { call_everything(values, cell) }
@@ -36,5 +43,6 @@ pub fn for_texts(values: [Text], cell: Cell) { call_everything(values, cell) }
 fn call_everything<T: Ordered + Copy + Owned>(values: [T], cell: Cell) {
   var edited = Tableau.of(round_trip(values))
   for value in values { _ = insert_then_reverse(edit edited, value) }
+  reverse_from_listed_corner(edit edited, 0)
   _ = edited.slide_out(cell)
 }

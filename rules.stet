@@ -23,6 +23,8 @@ pub spec fn width<T: Exact>(rows: [List<T>], r: Int) -> Int {
   if 0 <= r < rows.size { rows[r].size } else { 0 }
 }
 
+pub spec fn has_cell<T: Exact>(rows: [List<T>], r: Int, c: Int) -> Bool { 0 <= c < width(rows, r) }
+
 pub spec fn same_shape<T: Exact, U: Exact>(a: [List<T>], b: [List<U>]) -> Bool {
   a.size == b.size and every r in 0..a.size { a[r].size == b[r].size }
 }

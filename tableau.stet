@@ -142,11 +142,21 @@ fn size_of_row<T>(rows: [List<T>], row: Int) -> Size {
 }
 
 // Returns the size of each row, from the top down.
-pub fn Tableau.shape(self) -> List<Int> { @rows.map(row => row.size) }
+pub fn Tableau.shape(self) -> List<Int> {
+  claim never panics
+  claim result.size == @rows.size and every r in 0..result.size { result[r] == @rows[r].size }
+  claim result.sum() == @size
+
+  @rows.map(row => row.size)
+}
 
 // A corner is a cell of the tableau that has no value to its right, and none below it.
 pub fn Tableau.is_corner(self, cell: Cell) -> Bool {
   claim result == (ends_in_corner(@rows, cell.row) and cell.column == @rows[cell.row].size - 1)
+  claim result
+    == (has_cell(@rows, cell.row, cell.column)
+      and not has_cell(@rows, cell.row, cell.column + 1)
+      and not has_cell(@rows, cell.row + 1, cell.column))
 
   0 <= cell.column
     and cell.column == @row_size(cell.row) - 1
@@ -155,8 +165,15 @@ pub fn Tableau.is_corner(self, cell: Cell) -> Bool {
 
 // Returns the corners, from the top down.
 pub fn Tableau.corners(self) -> List<Cell> {
+  claim never panics
+  claim every cell: Cell { result.has(cell) == @is_corner(cell) }
+  claim every i in 1..result.size { result[i - 1].row < result[i].row }
+  claim result.is_empty() == (@size == 0)
+
   var corners = List<Cell>()
   for row, values in @rows {
+    invariant every cell: Cell { corners.has(cell) == (cell.row < row and @is_corner(cell)) }
+
     last = Cell { row, column: values.size - 1 }
     if @is_corner(last) { corners.push(last) }
   }

@@ -72,6 +72,21 @@ test "an inserted value bumps a larger one down, until one lands at an edge" {
   expect tableau.rows == [[1, 2, 2, 2], [2, 3, 3, 5], [4, 4, 5], [5, 6, 6]]
 }
 
+test "the shape and the corners are those of the rows" (values: List<Small>) {
+  tableau = Tableau.of(values)
+  var corners = List<Cell>()
+  for row, size in tableau.shape() {
+    expect size == tableau.rows[row].size
+    for column in 0..size {
+      if tableau.get(at(row, column + 1)) is none and tableau.get(at(row + 1, column)) is none {
+        corners.push(at(row, column))
+      }
+    }
+  }
+
+  expect tableau.corners() == corners and tableau.shape().sum() == values.size
+}
+
 test "equal values share a row, and falling ones make a column" {
   expect Tableau.of([7, 7, 7]).rows == [[7, 7, 7]]
   expect Tableau.of([3, 2, 1]).rows == [[1], [2], [3]]

@@ -15,6 +15,7 @@ fn main() {
   Console.print("The two tableaux give back {recovered}.")
 
   var edited = Tableau.of(sequence)
+  Console.print("The corners are at {edited.corners().map(corner => "{corner}").join("; ")}.")
   landing = edited.insert(2)
   Console.print("\nInserting 2 ends at {landing}:\n{edited}")
   Console.print("Reversing from there returns {edited.reverse_insert(landing)}.")

@@ -1,5 +1,5 @@
-// Takes several kinds of large sequence to a pair and back, slides values out of each one's
-// tableau, and prints the round trip's times. An argument sets the size.
+// Takes several kinds of large sequence to a pair and back, takes values out of each one's tableau
+// in both ways, and prints the round trip's times. An argument sets the size.
 import random
 import tableau { Cell, Pair, Tableau }
 
@@ -36,6 +36,11 @@ fn run(kind: Kind, size: Size) {
   recovered = Clock.monotonic()
 
   var rest = Tableau.of(values)
+  for corner in rest.corners() {
+    value = rest.reverse_insert(corner)
+    if rest.insert(value) != corner { fail WrongAnswer { kind, step: "reverse insertion" } }
+  }
+
   if rest != pair.insertion { fail WrongAnswer { kind, step: "insertion" } }
 
   // The top left value is always the smallest.

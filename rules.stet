@@ -70,6 +70,13 @@ pub spec fn with_corner<T: Exact>(rows: [List<T>], r: Int, value: T) -> List<Lis
   if 0 <= r < rows.size { rows.with_item_at(r, rows[r] + [value]) } else { rows + [[value]] }
 }
 
+// The rows with the corner at the end of one taken out.
+spec fn without_corner<T: Exact>(rows: [List<T>], r: Int) -> List<List<T>> {
+  require ends_in_corner(rows, r)
+
+  if rows[r].size == 1 { rows[..r] } else { rows.with_item_at(r, rows[r][..rows[r].size - 1]) }
+}
+
 // Where a value goes in a row: in place of the leftmost greater one, or else at the end.
 spec fn spot<T: Exact + Ordered>(row: [T], value: T) -> Int {
   claim 0 <= result <= row.size
@@ -94,6 +101,30 @@ pub spec fn landing_row<T: Exact + Ordered>(rows: [List<T>], value: T) -> Int {
   if rows.size == 0 { return 0 }
   c = spot(rows[0], value)
   if c == rows[0].size { 0 } else { 1 + landing_row(rows[1..], rows[0][c]) }
+}
+
+// The rows with one cell's value replaced.
+spec fn with_value<T: Exact>(rows: [List<T>], r: Int, c: Int, value: T) -> List<List<T>> {
+  require has_cell(rows, r, c)
+
+  rows.with_item_at(r, rows[r].with_item_at(c, value))
+}
+
+// The rows after jeu de taquin, from a hole in row r and column c. The value to the hole's right
+// moves in if it's less than the one below, or there's none below. Otherwise the one below does.
+// A hole that has neither is dropped.
+pub spec fn slid<T: Exact + Ordered>(rows: [List<T>], r: Int, c: Int) -> List<List<T>> {
+  require has_cell(rows, r, c)
+  decreases (rows.size - r, width(rows, r) - c)
+
+  has_below = has_cell(rows, r + 1, c)
+  if has_cell(rows, r, c + 1) and (not has_below or rows[r][c + 1] < rows[r + 1][c]) {
+    slid(with_value(rows, r, c, rows[r][c + 1]), r, c + 1)
+  } else if has_below {
+    slid(with_value(rows, r, c, rows[r + 1][c]), r + 1, c)
+  } else {
+    without_corner(rows, r)
+  }
 }
 
 // The rows after each value is inserted in turn.

@@ -6,6 +6,7 @@ part of tableau
 fn Tableau.close_hole(edit self, cell: Cell) -> Removal<T> {
   require 0 <= cell.column < @row_size(cell.row)
   claim identical(result.value, (old @rows)[cell.row][cell.column])
+  claim identical(@rows, slid(old @rows, cell.row, cell.column))
   claim has_one_more_cell(old @rows, @rows, result.vacated)
   claim has_one_more_value(old @rows, @rows, result.value)
 
@@ -15,6 +16,7 @@ fn Tableau.close_hole(edit self, cell: Cell) -> Removal<T> {
     invariant identical(@rows[row][column], (old @rows)[cell.row][cell.column])
     invariant is_ordered_around(@rows, row, column)
     invariant every x: T { copies(@rows, x) == copies(old @rows, x) }
+    invariant identical(slid(@rows, row, column), slid(old @rows, cell.row, cell.column))
     decreases (@rows.size - row, @rows[row].size - column)
 
     has_right = column + 1 < @rows[row].size
@@ -22,9 +24,11 @@ fn Tableau.close_hole(edit self, cell: Cell) -> Removal<T> {
 
     // In a tie the lower value moves, or else the two would end up in one column.
     if has_below and (not has_right or @rows[row + 1][column] <= @rows[row][column + 1]) {
+      proof hole_moves(@rows, row, column, row + 1, column)
       swap(edit @rows[row][column], edit @rows[row + 1][column])
       row += 1
     } else if has_right {
+      proof hole_moves(@rows, row, column, row, column + 1)
       @rows[row].swap(column, column + 1)
       column += 1
     } else {

@@ -244,6 +244,8 @@ pub fn Tableau.slide_out(edit self, cell: Cell) -> Removal<T>? {
     identical(self, old self)
   }
 
+  claim if result is not none { identical(@rows, slid(old @rows, cell.row, cell.column)) }
+
   if @get(cell) is none { return none }
   @close_hole(cell)
 }

@@ -1,13 +1,6 @@
 // Lemmas about reverse insertion and slides.
 part of tableau
 
-// The rows with the corner at the end of one taken out.
-spec fn without_corner<T: Exact>(rows: [List<T>], r: Int) -> List<List<T>> {
-  require ends_in_corner(rows, r)
-
-  if rows[r].size == 1 { rows[..r] } else { rows.with_item_at(r, rows[r][..rows[r].size - 1]) }
-}
-
 // No row is empty, or longer than the one above it.
 spec fn is_staircase<T: Exact>(rows: [List<T>]) -> Bool {
   every r in 0..rows.size { rows[r].size > 0 and width(rows, r + 1) <= rows[r].size }
@@ -42,6 +35,34 @@ spec fn is_ordered_around<T: Exact + Ordered>(
     and if 0 <= hole_column < min(width(rows, hole_row - 1), width(rows, hole_row + 1)) {
       rows[hole_row - 1][hole_column] < rows[hole_row + 1][hole_column]
     }
+}
+
+// It makes no difference to a slide what the hole's cell holds.
+proof fn slide_ignores_the_hole<T: Exact + Ordered>(rows: [List<T>], r: Int, c: Int, x: T) {
+  require has_cell(rows, r, c)
+
+  spec other = with_value(rows, r, c, x)
+  claim identical(slid(other, r, c), slid(rows, r, c))
+
+  prove if has_cell(rows, r, c + 1) {
+    identical(with_value(other, r, c, rows[r][c + 1]), with_value(rows, r, c, rows[r][c + 1]))
+  }
+
+  prove if has_cell(rows, r + 1, c) {
+    identical(with_value(other, r, c, rows[r + 1][c]), with_value(rows, r, c, rows[r + 1][c]))
+  }
+}
+
+// `slid` copies a neighbor into the hole, and the code swaps the two. The rest of the slide is the
+// same either way.
+proof fn hole_moves<T: Exact + Ordered>(rows: [List<T>], r: Int, c: Int, to_r: Int, to_c: Int) {
+  require has_cell(rows, r, c), has_cell(rows, to_r, to_c)
+
+  spec copied = with_value(rows, r, c, rows[to_r][to_c])
+  spec swapped = with_value(copied, to_r, to_c, rows[r][c])
+  claim identical(slid(swapped, to_r, to_c), slid(copied, to_r, to_c))
+
+  slide_ignores_the_hole(copied, to_r, to_c, rows[r][c])
 }
 
 // Moving a value up into the rightmost smaller cell of the row above undoes one bump.

@@ -127,6 +127,39 @@ pub spec fn slid<T: Exact + Ordered>(rows: [List<T>], r: Int, c: Int) -> List<Li
   }
 }
 
+// `end` isn't above `start` or left of it. Outside the rectangle between them no value has moved,
+// and inside it each has moved one cell at most, up or to the left.
+pub spec fn only_shifts_between<T: Exact>(
+  before: [List<T>],
+  after: [List<T>],
+  start: Cell,
+  end: Cell,
+) -> Bool {
+  start.row <= end.row and start.column <= end.column and every r in 0..after.size {
+    every c in 0..after[r].size { is_kept_or_shifted(before, after, start, end, r, c) }
+  }
+}
+
+spec fn is_kept_or_shifted<T: Exact>(
+  before: [List<T>],
+  after: [List<T>],
+  start: Cell,
+  end: Cell,
+  r: Int,
+  c: Int,
+) -> Bool {
+  require has_cell(after, r, c)
+
+  value = after[r][c]
+  is_between = start.row <= r <= end.row and start.column <= c <= end.column
+  has_shifted = holds(before, r, c + 1, value) or holds(before, r + 1, c, value)
+  holds(before, r, c, value) or (is_between and has_shifted)
+}
+
+spec fn holds<T: Exact>(rows: [List<T>], r: Int, c: Int, value: T) -> Bool {
+  has_cell(rows, r, c) and identical(rows[r][c], value)
+}
+
 // The rows after each value is inserted in turn.
 pub spec fn insert_all<T: Exact + Ordered>(rows: [List<T>], values: [T]) -> List<List<T>> {
   if values.size == 0 { return copy rows }

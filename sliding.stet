@@ -9,6 +9,7 @@ fn Tableau.close_hole(edit self, cell: Cell) -> Removal<T> {
   claim identical(@rows, slid(old @rows, cell.row, cell.column))
   claim has_one_more_cell(old @rows, @rows, result.vacated)
   claim has_one_more_value(old @rows, @rows, result.value)
+  claim only_shifts_between(old @rows, @rows, cell, result.vacated)
 
   var row = cell.row, column = cell.column
   loop {
@@ -17,6 +18,14 @@ fn Tableau.close_hole(edit self, cell: Cell) -> Removal<T> {
     invariant is_ordered_around(@rows, row, column)
     invariant every x: T { copies(@rows, x) == copies(old @rows, x) }
     invariant identical(slid(@rows, row, column), slid(old @rows, cell.row, cell.column))
+    invariant cell.row <= row and cell.column <= column
+    invariant every r in 0..@rows.size {
+      every c in 0..@rows[r].size {
+        (r == row and c == column)
+          or is_kept_or_shifted(old @rows, @rows, cell, Cell { row, column }, r, c)
+      }
+    }
+
     decreases (@rows.size - row, @rows[row].size - column)
 
     has_right = column + 1 < @rows[row].size

@@ -246,6 +246,9 @@ pub fn Tableau.slide_out(edit self, cell: Cell) -> Removal<T>? {
 
   claim if result is not none { identical(@rows, slid(old @rows, cell.row, cell.column)) }
 
+  // Whichever way the hole goes, no value moves more than one cell, and those out of its way stay.
+  claim if result is some(removal) { only_shifts_between(old @rows, @rows, cell, removal.vacated) }
+
   if @get(cell) is none { return none }
   @close_hole(cell)
 }

@@ -34,6 +34,18 @@ pub fn insert(edit rows: List<List<Int>>, value: Int) -> (Int, Int) {
   }
 }
 
+// Takes out the corner at the end of a row, and returns the value that leaves the first row.
+pub fn reverse_insert(edit rows: List<List<Int>>, corner_row: Int) -> Int {
+  var carried = rows[corner_row].pop() else panic("a tableau has no empty row")
+  rows.retain(row => not row.is_empty())
+  for r in reverse 0..corner_row {
+    c = rows[r].find_last_where(each => each < carried) else panic("a column has to increase")
+    carried = replace(edit rows[r][c], carried)
+  }
+
+  carried
+}
+
 // Deletes a cell's value, and returns the row and the column where the hole left the tableau.
 pub fn slide_out(edit rows: List<List<Int>>, r: Int, c: Int) -> (Int, Int) {
   // Of two equal values, min_by picks the first, which is the one below.

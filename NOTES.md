@@ -14,6 +14,7 @@
 4. The pair of tableaux always gives back the original sequence.
 5. After insertions alone, the first row is as long as the input's longest nondecreasing subsequence.
 6. A call that's refused changes nothing.
+7. A program that imports the package can be released.
 
 ## Other rules that a user would notice
 - Equal values keep their identity: 0.0 and -0.0 come back from a pair in the places where they were.

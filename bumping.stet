@@ -48,6 +48,9 @@ inline fn first_greater<T: Ordered>(row: [T], value: T, limit: Int) -> Int {
   claim 0 <= result <= limit
   claim if never_decreases(row) and value <= value and (limit == row.size or value < row[limit]) {
     result == spot(row, value)
+  } by {
+    // A user whose values are lists of lists needs this.
+    spot_is_found(row, value, result)
   }
 
   var column = limit
@@ -90,8 +93,8 @@ fn Tableau.bump_up(edit self, corner_row: Int) -> T {
 inline fn last_smaller<T: Ordered>(row: [T], value: T, start: Int) -> Int {
   require 0 <= start < row.size
   claim start <= result < row.size
-  claim if never_decreases(row) and row[start] < value {
-    row[result] < value and (result + 1 == row.size or value <= row[result + 1])
+  claim if row[start] < value {
+    row[result] < value and (result + 1 == row.size or not (row[result + 1] < value))
   }
 
   var column = start

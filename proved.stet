@@ -39,6 +39,10 @@ pub fn reverse_from_listed_corner<T: Ordered>(edit edited: Tableau<T>, pick: Siz
 pub fn for_ints(values: [Int], cell: Cell) { call_everything(values, cell) }
 pub fn for_floats(values: [F64], cell: Cell) { call_everything(values, cell) }
 pub fn for_texts(values: [Text], cell: Cell) { call_everything(values, cell) }
+pub fn for_tuples(values: [(Text, List<F64>)], cell: Cell) { call_everything(values, cell) }
+pub fn for_records(values: [Reading], cell: Cell) { call_everything(values, cell) }
+
+pub data Reading is Ordered { level: F64, sensor: Text, count: Int }
 
 fn call_everything<T: Ordered + Copy + Owned>(values: [T], cell: Cell) {
   var edited = Tableau.of(round_trip(values))

@@ -46,9 +46,10 @@ pub spec fn has_one_more_cell<T: Exact>(larger: [List<T>], smaller: [List<T>], c
 
 pub spec fn cell_count<T: Exact>(rows: [List<T>]) -> Int { rows.sum(row => row.size) }
 
-// How many cells hold the value.
+// How many cells hold the value. With `count_of`, proofs fail for values that hold a list or a
+// text.
 pub spec fn copies<T: Exact>(rows: [List<T>], value: T) -> Int {
-  rows.sum(row => row.count_of(value))
+  rows.sum(row => row.count(each => identical(each, value)))
 }
 
 // `larger` holds the values of `smaller`, and one more, which is the given one.

@@ -11,6 +11,7 @@ fn Tableau.close_hole(edit self, cell: Cell) -> Removal<T> {
   claim has_one_more_value(old @rows, @rows, result.value)
   claim only_shifts_between(old @rows, @rows, cell, result.vacated)
 
+  proof hole_opens(@rows, cell.row, cell.column)
   var row = cell.row, column = cell.column
   loop {
     invariant same_shape(@rows, old @rows) and 0 <= column < width(@rows, row)
@@ -33,20 +34,22 @@ fn Tableau.close_hole(edit self, cell: Cell) -> Removal<T> {
 
     // In a tie the lower value moves, or else the two would end up in one column.
     if has_below and (not has_right or @rows[row + 1][column] <= @rows[row][column + 1]) {
-      proof hole_moves(@rows, row, column, row + 1, column)
+      proof hole_moves_down(@rows, row, column)
       swap(edit @rows[row][column], edit @rows[row + 1][column])
       row += 1
     } else if has_right {
-      proof hole_moves(@rows, row, column, row, column + 1)
+      proof hole_moves_right(@rows, row, column)
       @rows[row].swap(column, column + 1)
       column += 1
     } else {
       prove every x: T {
-        copies(@rows, x) == copies(without_corner(@rows, row), x) + [@rows[row][column]].count_of(x)
+        copies(@rows, x)
+          == copies(without_corner(@rows, row), x) + Int(identical(@rows[row][column], x))
       } by {
         corner_removal(@rows, row, x)
       }
 
+      proof hole_leaves(@rows, row)
       @size -= 1
       return Removal { value: pop_corner(edit @rows, row), vacated: Cell { row, column } }
     }

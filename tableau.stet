@@ -5,9 +5,10 @@
 
 pub module
 
-// Keep `must` lines and `proved require` out of this package. Either makes each user's release
-// prove the claims again for that user's type of value, and for a type such as (Str, List<F64>)
-// that fails.
+// A user's release proves the claims on Tableau and Pair again, for that user's type of value, if
+// the program has any claim of its own. The prover knows less about the order of tuples and lists
+// than of numbers, so keep reasoning about order in small lemmas. And keep `must` lines and
+// `proved require` out, since they can force that proof on any user. test/importer.sh checks this.
 
 part bumping, sliding, pair, rules
 part proofs/insertion, proofs/removal, proofs/recording, proofs/round_trip, proofs/subsequences

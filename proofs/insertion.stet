@@ -7,6 +7,14 @@ spec fn placed<T: Exact + Ordered>(row: [T], value: T) -> List<T> {
   if c == row.size { row + [value] } else { row.with_item_at(c, value) }
 }
 
+// In a row that's in order, the values on either side of a column show whether it's the spot.
+proof fn spot_is_found<T: Exact + Ordered>(row: [T], value: T, c: Int) {
+  require never_decreases(row), value <= value, 0 <= c <= row.size
+  require c == 0 or row[c - 1] <= value or not (value < row[c - 1])
+  require c == row.size or value < row[c] or not (row[c] <= value)
+  claim spot(row, value) == c
+}
+
 proof fn insertion_keeps_order<T: Exact + Ordered>(rows: [List<T>], value: T) {
   require is_tableau(rows), value <= value
   claim is_tableau(inserted(rows, value))
@@ -40,7 +48,7 @@ proof fn insertion_adds_one<T: Exact + Ordered>(rows: [List<T>], value: T) {
 }
 
 proof fn insertion_keeps_values<T: Exact + Ordered>(rows: [List<T>], value: T, x: T) {
-  claim copies(inserted(rows, value), x) == copies(rows, x) + [value].count_of(x)
+  claim copies(inserted(rows, value), x) == copies(rows, x) + Int(identical(value, x))
 
   if rows.size == 0 { return }
   c = spot(rows[0], value)
@@ -51,7 +59,9 @@ proof fn insertion_adds_its_value<T: Ordered>(rows: [List<T>], value: T, after: 
   require identical(after, inserted(rows, value))
   claim has_one_more_value(after, rows, value)
 
-  prove every x: T { copies(after, x) == copies(rows, x) + [value].count_of(x) } by {
+  prove every x: T {
+    copies(after, x) == copies(rows, x) + Int(identical(value, x))
+  } by {
     insertion_keeps_values(rows, value, x)
   }
 }

@@ -11,7 +11,7 @@ proof fn corner_removal<T: Exact>(rows: [List<T>], r: Int, x: T) {
 
   spec after = without_corner(rows, r)
   claim cell_count(after) == cell_count(rows) - 1
-  claim copies(rows, x) == copies(after, x) + [rows[r][rows[r].size - 1]].count_of(x)
+  claim copies(rows, x) == copies(after, x) + Int(identical(rows[r][rows[r].size - 1], x))
 }
 
 // The rows are in order if one cell, the hole, is skipped.
@@ -20,6 +20,8 @@ spec fn is_ordered_around<T: Exact + Ordered>(
   hole_row: Int,
   hole_column: Int,
 ) -> Bool {
+  opaque
+
   (every r in 0..rows.size {
     every j in 0..rows[r].size {
       every i in 0..=j {
@@ -53,16 +55,66 @@ proof fn slide_ignores_the_hole<T: Exact + Ordered>(rows: [List<T>], r: Int, c: 
   }
 }
 
-// `slid` copies a neighbor into the hole, and the code swaps the two. The rest of the slide is the
-// same either way.
-proof fn hole_moves<T: Exact + Ordered>(rows: [List<T>], r: Int, c: Int, to_r: Int, to_c: Int) {
+// The rows with the values of two cells swapped.
+spec fn with_swap<T: Exact>(
+  rows: [List<T>],
+  r: Int,
+  c: Int,
+  to_r: Int,
+  to_c: Int,
+) -> List<List<T>> {
   require has_cell(rows, r, c), has_cell(rows, to_r, to_c)
 
-  spec copied = with_value(rows, r, c, rows[to_r][to_c])
-  spec swapped = with_value(copied, to_r, to_c, rows[r][c])
-  claim identical(slid(swapped, to_r, to_c), slid(copied, to_r, to_c))
+  with_value(with_value(rows, r, c, rows[to_r][to_c]), to_r, to_c, rows[r][c])
+}
 
-  slide_ignores_the_hole(copied, to_r, to_c, rows[r][c])
+proof fn hole_moves_down<T: Exact + Ordered>(rows: [List<T>], r: Int, c: Int) {
+  require is_staircase(rows), is_ordered_around(rows, r, c)
+  require has_cell(rows, r, c), has_cell(rows, r + 1, c)
+  require not has_cell(rows, r, c + 1) or rows[r + 1][c] <= rows[r][c + 1]
+
+  spec after = with_swap(rows, r, c, r + 1, c)
+  claim is_ordered_around(after, r + 1, c)
+  claim identical(slid(after, r + 1, c), slid(rows, r, c))
+
+  slide_ignores_the_hole(with_value(rows, r, c, rows[r + 1][c]), r + 1, c, rows[r][c])
+}
+
+proof fn hole_moves_right<T: Exact + Ordered>(rows: [List<T>], r: Int, c: Int) {
+  require is_staircase(rows), is_ordered_around(rows, r, c)
+  require has_cell(rows, r, c), has_cell(rows, r, c + 1)
+  require not (has_cell(rows, r + 1, c) and rows[r + 1][c] <= rows[r][c + 1])
+
+  spec after = with_swap(rows, r, c, r, c + 1)
+  claim is_ordered_around(after, r, c + 1)
+  claim identical(slid(after, r, c + 1), slid(rows, r, c))
+
+  // These steps are for values such as tuples and lists, whose order is slow to search.
+  moved = rows[r][c + 1]
+  prove moved <= moved
+  if has_cell(rows, r + 1, c) {
+    prove rows[r + 1][c] <= rows[r + 1][c]
+    prove moved < rows[r + 1][c]
+  }
+
+  if r > 0 {
+    prove rows[r - 1][c] <= rows[r - 1][c + 1] and rows[r - 1][c + 1] < moved
+    prove rows[r - 1][c] < moved
+    prove if has_cell(rows, r + 1, c + 1) { moved < rows[r + 1][c + 1] }
+    prove if has_cell(rows, r + 1, c + 1) { rows[r - 1][c + 1] < rows[r + 1][c + 1] }
+  }
+
+  slide_ignores_the_hole(with_value(rows, r, c, moved), r, c + 1, rows[r][c])
+}
+
+proof fn hole_opens<T: Exact + Ordered>(rows: [List<T>], r: Int, c: Int) {
+  require is_tableau(rows)
+  claim is_ordered_around(rows, r, c)
+}
+
+proof fn hole_leaves<T: Exact + Ordered>(rows: [List<T>], r: Int) {
+  require is_staircase(rows), ends_in_corner(rows, r), is_ordered_around(rows, r, rows[r].size - 1)
+  claim is_tableau(without_corner(rows, r))
 }
 
 // Moving a value up into the rightmost smaller cell of the row above undoes one bump.
@@ -70,9 +122,22 @@ proof fn unbump<T: Exact + Ordered>(rows: [List<T>], lower: [List<T>], bumped: T
   require is_tableau(rows), rows.size > 0, is_tableau(lower), bumped <= bumped
   require identical(inserted(lower, bumped), rows[1..])
   require 0 <= c < rows[0].size, rows[0][c] < bumped
-  require c + 1 == rows[0].size or bumped <= rows[0][c + 1]
+  require c + 1 == rows[0].size or not (rows[0][c + 1] < bumped)
 
   spec before = [rows[0].with_item_at(c, bumped)] + lower
   claim is_tableau(before) and identical(inserted(before, rows[0][c]), rows)
   claim landing_row(before, rows[0][c]) == landing_row(lower, bumped) + 1
+
+  // The bumped value landed no further right than c, so the top row still fits over the next.
+  top = rows[0].with_item_at(c, bumped)
+  prove never_decreases(top)
+  if lower.size > 0 {
+    landed = spot(lower[0], bumped)
+    prove identical(rows[1], placed(lower[0], bumped))
+    prove fits_under(rows[0], rows[1])
+    prove rows[0][landed] < bumped
+    prove landed <= c
+    prove c >= lower[0].size or bumped < lower[0][c]
+    prove fits_under(top, lower[0])
+  }
 }

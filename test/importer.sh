@@ -1,0 +1,72 @@
+#!/bin/sh
+# Adds the package to a new project, as the README says to, and releases two programs that use it.
+set -eu
+
+package=$PWD
+project=$(mktemp -d)
+trap 'rm -rf "$project"' EXIT
+cd "$project"
+cp "$package/package.stet" .
+mkdir src
+
+cat > src/calls.stet <<'END'
+import local/tableau { Cell, Pair, Tableau }
+
+// Makes every call that the package offers, on a middle, a low and a high value.
+pub fn all_work<T: Ordered + Copy + Shown>(values: [T]) -> Bool {
+  var pair = Pair<T>.new()
+  for value in values { pair.push(value) }
+  var joined = Pair.from_tableaux(Tableau.from_rows(pair.insertion.rows), pair.recording)
+  is_recovered = joined == Pair.of(values) and joined.sequence() == values
+  is_popped = joined.pop() == values[2]
+
+  var edited = Tableau.of(values)
+  corner = edited.corners()[0]
+  edited.insert(edited.reverse_insert(corner))
+  _ = edited.slide_out(Cell { row: 0, column: 0 })
+  is_slid = edited.shape() == [2] and edited.row_size(0) == 2 and edited.get(corner) == values[2]
+  is_drawn = "{edited}".ends_with("{values[2]}")
+  is_recovered and is_popped and is_slid and edited.is_corner(corner) and is_drawn
+}
+END
+
+# Releases the program that's on standard input, and runs it.
+release() {
+  cat > src/main.stet
+  stet release
+  out/main
+}
+
+stet add "$package" local/tableau
+
+# A program with no claims mustn't have to prove anything. A `must` line in the package, or a
+# `proved require` on a pub function, would make it, and no proof gets through for this type.
+release <<'END'
+import ./calls { all_work }
+
+fn main() {
+  if not all_work<List<List<F64>>>([[[2.5]], [[1.5]], [[3.5]]]) { panic("lists of lists") }
+}
+END
+
+# Any claim, even one that has nothing to do with tableaux, makes a release prove the claims on
+# Tableau and Pair again, for the program's own types of value.
+release <<'END'
+import ./calls { all_work }
+
+data Version is Ordered { major: Int, label: Text }
+
+fn version(major: Int, label: Str) -> Version {
+  claim result.major == major
+
+  Version { major, label }
+}
+
+fn main() {
+  if not all_work([2, 1, 3]) { panic("numbers") }
+  if not all_work<(Str, List<F64>)>([("a", [2.5]), ("a", [1.5]), ("b", [])]) { panic("tuples") }
+  if not all_work([version(1, "rc"), version(1, "beta"), version(2, "beta")]) { panic("records") }
+  if not all_work<List<Text>>([["b"], ["a", "z"], ["b", "a"]]) { panic("lists") }
+  if not all_work<List<List<Int>>>([[[2]], [[1]], [[3]]]) { panic("lists of lists") }
+}
+END

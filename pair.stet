@@ -22,10 +22,16 @@ Mismatch is Shown {
 }
 
 // Makes the pair of the empty sequence.
-pub fn Pair.new() -> Pair<T> { Pair { insertion: Tableau.new(), recording: Tableau.new() } }
+pub fn Pair.new() -> Pair<T> {
+  claim result.stands_for([])
+
+  Pair { insertion: Tableau.new(), recording: Tableau.new() }
+}
 
 // Makes the pair of a sequence.
 pub fn Pair.of<T: Ordered + Copy>(values: [T]) -> Pair<T> fails UnorderedValue {
+  claim never panics except [too_many_values]
+  claim terminates
   claim succeeds == all_have_order(values)
   claim if succeeds { result.stands_for(values) }
   claim if succeeds {
@@ -46,9 +52,11 @@ pub fn Pair.of<T: Ordered + Copy>(values: [T]) -> Pair<T> fails UnorderedValue {
 // Joins two tableaux of one shape. The second has to hold each number from 1 to its size once.
 pub fn Pair.from_tableaux(take insertion: Tableau<T>, take recording: Tableau<Int>) -> Pair<T>
     fails Mismatch {
+  claim never panics
   claim succeeds
     == (same_shape((old insertion).rows, (old recording).rows)
       and is_standard((old recording).rows))
+  claim (fails :different_shapes) == not same_shape((old insertion).rows, (old recording).rows)
   claim if succeeds {
     identical(result.insertion, old insertion) and identical(result.recording, old recording)
   }
@@ -81,6 +89,7 @@ fn counts_from_one(rows: [List<Int>]) -> Bool {
 // Adds a value to the end of the sequence, and returns the cell that both tableaux gained.
 pub fn Pair.push(edit self, take value: T) -> ignorable Cell fails UnorderedValue {
   claim never panics except [too_many_values]
+  claim terminates
   claim fails == (old value != old value)
   claim if succeeds {
     is_next_pair(old self, old value, self)
@@ -101,6 +110,7 @@ pub fn Pair.push(edit self, take value: T) -> ignorable Cell fails UnorderedValu
 // Takes the last value off the sequence, or returns none if it's empty.
 pub fn Pair.pop(edit self) -> T? {
   claim never panics
+  claim terminates
   claim (result is none) == (old @recording.size == 0)
   claim if result is some(value) {
     is_next_pair(self, value, old self)

@@ -60,10 +60,16 @@ Cell is Shown {
   fn text(self) -> Text { "row {@row}, column {@column}" }
 }
 
-pub fn Tableau.new() -> Tableau<T> { Tableau { rows: [], size: 0 } }
+pub fn Tableau.new() -> Tableau<T> {
+  claim result.rows.is_empty()
+
+  Tableau { rows: [], size: 0 }
+}
 
 // Makes the tableau that results from inserting each value in turn.
 pub fn Tableau.of<T: Ordered + Copy>(values: [T]) -> Tableau<T> fails UnorderedValue {
+  claim never panics except [too_many_values]
+  claim terminates
   claim succeeds == all_have_order(values)
   claim if succeeds { identical(result.rows, insert_all([], values)) }
   claim if succeeds { is_longest_nondecreasing(values, width(result.rows, 0)) }

@@ -40,6 +40,20 @@ test "rows that aren't a tableau are refused, with the cell that's at fault" {
   expect Tableau<F64>.from_rows([[0.0 / 0.0]]) fails :unordered_value(Cell { row: 0, column: 0 })
 }
 
+test "of several flaws, the first in reading order is reported" {
+  expect Tableau<Int>.from_rows([[], [2, 1]]) fails :empty_row(0)
+  expect Tableau<Int>.from_rows([[3, 2, 1], []]) fails :less_than_left(Cell { row: 0, column: 1 })
+  expect Tableau<Int>.from_rows([[1], [2, 3, 4], [0]]) fails :nothing_above(Cell {
+    row: 1,
+    column: 1,
+  })
+
+  expect Tableau<Int>.from_rows([[1, 1], [1, 0]]) fails :not_greater_than_above(Cell {
+    row: 1,
+    column: 0,
+  })
+}
+
 test "a flaw says what's wrong, and where" {
   cell = at(1, 2)
   expect "{Flaw.empty_row(3)}" == "row 3 is empty"
@@ -178,6 +192,7 @@ test "reverse insertion refuses any cell but a corner, and changes nothing" {
   var tableau = sample()
   cell = each(at(0, 0), at(0, 3), at(3, 0), at(3, 2), at(4, 0), at(4, -1), at(-1, 0))
   expect tableau.reverse_insert(cell) fails NotACorner { .. }
+  _ = tableau.reverse_insert(cell) catch refusal { expect refusal.cell == cell }
   expect tableau == sample()
 }
 

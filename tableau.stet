@@ -75,12 +75,7 @@ pub fn Tableau.of<T: Ordered + Copy>(values: [T]) -> Tableau<T> fails UnorderedV
   claim if succeeds { is_longest_nondecreasing(values, width(result.rows, 0)) }
 
   var tableau = Tableau<T>.new()
-  for done, value in values {
-    invariant all_have_order(values[..done])
-      and identical(tableau.rows, insert_all([], values[..done]))
-
-    tableau.insert(value)
-  }
+  for value in values { tableau.insert(value) }
 
   proof first_row_is_longest(values)
   tableau
@@ -94,6 +89,7 @@ pub fn Tableau.from_rows(take rows: List<List<T>>) -> Tableau<T> fails Flaw {
 
   var size: Size = 0
   for row, values in rows {
+    // The rows that are done are a tableau. Without this, the proof takes a long search.
     invariant is_tableau(rows[..row]) and size == cell_count(rows[..row])
 
     if values.is_empty() { fail :empty_row(row) }

@@ -45,14 +45,6 @@ proof fn slide_ignores_the_hole<T: Exact + Ordered>(rows: [List<T>], r: Int, c: 
 
   spec other = with_value(rows, r, c, x)
   claim identical(slid(other, r, c), slid(rows, r, c))
-
-  prove if has_cell(rows, r, c + 1) {
-    identical(with_value(other, r, c, rows[r][c + 1]), with_value(rows, r, c, rows[r][c + 1]))
-  }
-
-  prove if has_cell(rows, r + 1, c) {
-    identical(with_value(other, r, c, rows[r + 1][c]), with_value(rows, r, c, rows[r + 1][c]))
-  }
 }
 
 // The rows with the values of two cells swapped.
@@ -89,22 +81,26 @@ proof fn hole_moves_right<T: Exact + Ordered>(rows: [List<T>], r: Int, c: Int) {
   claim is_ordered_around(after, r, c + 1)
   claim identical(slid(after, r, c + 1), slid(rows, r, c))
 
-  // These steps are for values such as tuples and lists, whose order is slow to search.
-  moved = rows[r][c + 1]
-  prove moved <= moved
-  if has_cell(rows, r + 1, c) {
-    prove rows[r + 1][c] <= rows[r + 1][c]
-    prove moved < rows[r + 1][c]
+  // The value that moves left is less than the one that's now below it, and greater than the one
+  // that's now above. A user whose values are tuples or lists needs these steps.
+  prove is_ordered_around(after, r, c + 1) by {
+    moved = rows[r][c + 1]
+    prove moved <= moved
+    if has_cell(rows, r + 1, c) {
+      prove rows[r + 1][c] <= rows[r + 1][c]
+      prove moved < rows[r + 1][c]
+    }
+
+    if r > 0 {
+      prove rows[r - 1][c] <= rows[r - 1][c + 1] and rows[r - 1][c + 1] < moved
+      prove rows[r - 1][c] < moved
+      prove if has_cell(rows, r + 1, c + 1) { moved < rows[r + 1][c + 1] }
+      prove if has_cell(rows, r + 1, c + 1) { rows[r - 1][c + 1] < rows[r + 1][c + 1] }
+    }
   }
 
-  if r > 0 {
-    prove rows[r - 1][c] <= rows[r - 1][c + 1] and rows[r - 1][c + 1] < moved
-    prove rows[r - 1][c] < moved
-    prove if has_cell(rows, r + 1, c + 1) { moved < rows[r + 1][c + 1] }
-    prove if has_cell(rows, r + 1, c + 1) { rows[r - 1][c + 1] < rows[r + 1][c + 1] }
-  }
-
-  slide_ignores_the_hole(with_value(rows, r, c, moved), r, c + 1, rows[r][c])
+  // The code leaves the deleted value in the new hole, where `slid` leaves a copy of the neighbor.
+  slide_ignores_the_hole(with_value(rows, r, c, rows[r][c + 1]), r, c + 1, rows[r][c])
 }
 
 proof fn hole_opens<T: Exact + Ordered>(rows: [List<T>], r: Int, c: Int) {
@@ -128,16 +124,18 @@ proof fn unbump<T: Exact + Ordered>(rows: [List<T>], lower: [List<T>], bumped: T
   claim is_tableau(before) and identical(inserted(before, rows[0][c]), rows)
   claim landing_row(before, rows[0][c]) == landing_row(lower, bumped) + 1
 
-  // The bumped value landed no further right than c, so the top row still fits over the next.
-  top = rows[0].with_item_at(c, bumped)
-  prove never_decreases(top)
-  if lower.size > 0 {
-    landed = spot(lower[0], bumped)
-    prove identical(rows[1], placed(lower[0], bumped))
-    prove fits_under(rows[0], rows[1])
-    prove rows[0][landed] < bumped
-    prove landed <= c
-    prove c >= lower[0].size or bumped < lower[0][c]
-    prove fits_under(top, lower[0])
+  // The bumped value landed no further right than c, so the top row still fits over the next. A
+  // user whose values are lists needs these steps.
+  prove is_tableau(before) by {
+    prove never_decreases(before[0])
+    if lower.size > 0 {
+      landed = spot(lower[0], bumped)
+      prove identical(rows[1], placed(lower[0], bumped))
+      prove fits_under(rows[0], rows[1])
+      prove rows[0][landed] < bumped
+      prove landed <= c
+      prove c >= lower[0].size or bumped < lower[0][c]
+      prove fits_under(before[0], lower[0])
+    }
   }
 }

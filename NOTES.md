@@ -14,10 +14,13 @@
 4. The pair of tableaux always gives back the original sequence.
 5. After insertions alone, the first row is as long as the input's longest nondecreasing subsequence.
 6. A call that's refused changes nothing.
-7. A program that imports the package can be released.
+7. A slide is jeu de taquin, and `corners()` lists just the cells that reverse removal accepts.
+8. A program that imports the package can be released. README.md gives the one known exception.
 
 ## Other rules that a user would notice
 - Equal values keep their identity: 0.0 and -0.0 come back from a pair in the places where they were.
+  Every edit treats the later of two equal values as the greater, so a slide that meets a tie moves
+  the lower one.
 - `from_rows` refuses an empty row, even a last one. The empty tableau has no rows.
 - A tableau prints one row to a line, with every value right-aligned to the widest, and no newline
   at the end.

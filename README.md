@@ -58,25 +58,48 @@ for each row and column that it crosses. A million shuffled Ints go into a pair,
 20,000 values take about half a second.
 
 ## What's proved
-These are proved for Int, F64 and Text, and for calls that don't run out of memory.
+These are proved for five types of value: Int, F64, Text, the tuple `(Text, List<F64>)`, and a record
+of a float, a text and an Int. Where a value is kept, moved or returned, it's that very value, and
+not just an equal one, as 0.0 is to -0.0.
 - Whatever you call, rows never decrease, columns strictly increase, and no row is longer than the
   one above it. `from_rows` accepts exactly the rows that are like that.
 - `insert` follows the bumping rule, and adds just its value and the cell that it returns. Each
-  removal takes out just the value that it returns, and one corner. `slide_out` returns the value of
-  the cell that you named.
+  removal takes out just the value that it returns, and one corner.
 - `reverse_insert`, from the cell where the last insertion ended, undoes it. From any corner, it
   returns a value whose insertion would restore the tableau.
+- `slide_out` returns the value of the cell that you named, and leaves the very rows that jeu de
+  taquin does. No value moves more than one cell, up or left, and none moves at all outside the
+  rectangle from your cell to the vacated one.
+- `shape()` gives each row's size. `corners()` lists every corner once, from the top down, and no
+  other cell. Those are just the cells that `reverse_insert` accepts, and only an empty tableau has
+  none.
 - A sequence's pair gives that sequence back, even when it's rebuilt from nothing but its rows. And
-  any pair that `from_tableaux` accepts is the pair of the sequence that it gives.
+  any pair that `from_tableaux` accepts is the pair of the sequence that it gives. It refuses just
+  the tableaux that the table above says, with `different_shapes` whenever the shapes differ.
 - After `Tableau.of` or `Pair.of`, the first row is as long as the input's longest nondecreasing
   subsequence. Inserting the values one at a time makes the same rows.
-- `insert`, `push` and `of` refuse only a NaN, and an edit that's refused changes nothing.
-- `insert`, `reverse_insert`, `slide_out` and `sequence` always finish. Neither they nor `push`, `pop`
-  or `from_rows` ever panic.
+- `insert`, `push` and `of` refuse only a NaN or a value that holds one, and an edit that's refused
+  changes nothing.
+- `of`, `insert`, `reverse_insert`, `slide_out`, `push`, `pop` and `sequence` always finish. Neither
+  they nor `from_rows`, `from_tableaux`, `shape` or `corners` panic, unless memory runs out or the
+  check below fails.
 
 rules.stet defines the claims' terms, and proved.stet has the laws about several calls.
 
+## What's checked at run time
+A call that adds values panics if the tableau would have more than 2^56 of them. The proofs don't
+cover when that check fails.
+
 ## What's only tested
-- That a slide leaves the very arrangement that jeu de taquin does. It's compared with a plain model.
-- Which `Flaw` or `Mismatch` is reported, `corners()`, and printing.
-- Insertion with other types of value, such as tuples and records. They run the same generic code.
+- Other types of value, which run the same generic code. Insertion and both removals are compared
+  with a plain model on other tuples and records.
+- Which `Flaw` is reported, the cell in a `NotACorner`, `==` and printing.
+- That a program which imports the package can be released (test/importer.sh).
+
+## If your program has claims
+Its release then proves again, for your own type of value, that the rows and columns stay in order.
+That takes some seconds for each type. It's tested to pass for Ints, and for a tuple, a record, a
+list of texts and a list of lists of Ints.
+
+It fails for `List<List<F64>>`, because Stet can't yet prove anything about the order of such lists.
+A program with no claims can use that type.

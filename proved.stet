@@ -31,6 +31,7 @@ pub fn insert_then_reverse<T: Ordered + Copy + Owned>(edit edited: Tableau<T>, v
 // Reverse insertion accepts each cell that `corners` lists.
 pub fn reverse_from_listed_corner<T: Ordered>(edit edited: Tableau<T>, pick: Size) {
   claim succeeds
+  claim edited.size == old edited.size - Int(pick < (old edited).corners().size)
 
   if edited.corners().get(pick) is some(corner) { _ = edited.reverse_insert(corner) }
 }

@@ -214,6 +214,7 @@ pub fn Tableau.reverse_insert(edit self, corner: Cell) -> T fails NotACorner {
   claim never panics
   claim terminates
   claim succeeds == (old self).is_corner(corner)
+  claim @size == old @size - Int(succeeds)
   claim if fails { identical(self, old self) }
 
   // Inserting the result would restore the rows, and end at the same corner.

@@ -55,6 +55,7 @@ release <<'END'
 import ./calls { all_work }
 
 data Version is Ordered { major: Int, label: Text }
+data Point is Ordered { x: F64, y: F64 }
 
 fn version(major: Int, label: Str) -> Version {
   claim result.major == major
@@ -63,10 +64,15 @@ fn version(major: Int, label: Str) -> Version {
 }
 
 fn main() {
+  floats: List<F64> = [2.5, 1.5, 3.5]
   if not all_work([2, 1, 3]) { panic("numbers") }
   if not all_work<(Str, List<F64>)>([("a", [2.5]), ("a", [1.5]), ("b", [])]) { panic("tuples") }
   if not all_work([version(1, "rc"), version(1, "beta"), version(2, "beta")]) { panic("records") }
   if not all_work<List<Text>>([["b"], ["a", "z"], ["b", "a"]]) { panic("lists") }
   if not all_work<List<List<Int>>>([[[2]], [[1]], [[3]]]) { panic("lists of lists") }
+  if not all_work<[F64; 3]>(floats.map(x => [x, 0.0, 0.0])) { panic("arrays") }
+  if not all_work<List<Point>>(floats.map(x => [Point { x, y: 0.0 }])) { panic("lists of points") }
+  if not all_work<List<List<F64>>>(floats.map(x => [[x]])) { panic("lists of lists of floats") }
+  if not all_work<Frozen<Text>>(floats.map(x => Frozen.of("{x}"))) { panic("frozen texts") }
 }
 END

@@ -1,10 +1,11 @@
 #!/bin/sh
-# Adds the package to a new project, as the README says to, and releases two programs that use it.
+# Adds the package to a new project, as the README says to, and releases programs that use it.
 set -eu
 
 package=$PWD
 project=$(mktemp -d)
-trap 'rm -rf "$project"' EXIT
+spoiled=$(mktemp -d)
+trap 'rm -rf "$project" "$spoiled"' EXIT
 cd "$project"
 cp "$package/package.stet" .
 mkdir src
@@ -49,8 +50,7 @@ fn main() {
 }
 END
 
-# Any claim, even one that has nothing to do with tableaux, makes a release prove the claims on
-# Tableau and Pair again, for the program's own types of value.
+# Nor must a program whose claims have nothing to do with tableaux.
 release <<'END'
 import ./calls { all_work }
 
@@ -76,3 +76,16 @@ fn main() {
   if not all_work<Frozen<Text>>(floats.map(x => Frozen.of("{x}"))) { panic("frozen texts") }
 }
 END
+
+# No list of types covers every user's. But if that program can still be released when the package's
+# claims are all false, then it proves none of them, and no type can make such a proof fail.
+mkdir "$spoiled/proofs"
+for file in "$package"/*.stet "$package"/proofs/*.stet; do
+  sed -E '/^ +claim (never|terminates|every pub method)/! s/^( +claim )/\1false, /' "$file" \
+    > "$spoiled/${file#"$package"/}"
+done
+grep -q 'claim false, ' "$spoiled/tableau.stet"
+rm -r deps
+cp "$package/package.stet" .
+stet add "$spoiled" local/tableau
+stet release

@@ -15,7 +15,8 @@
 5. After insertions alone, the first row is as long as the input's longest nondecreasing subsequence.
 6. A call that's refused changes nothing.
 7. A slide is jeu de taquin, and `corners()` lists just the cells that reverse removal accepts.
-8. A program that imports the package can be released. README.md gives the one known exception.
+8. A program that imports the package can be released, whatever its type of value, unless its own
+   claims rely on the package's. README.md says more about those.
 
 ## Other rules that a user would notice
 - Equal values keep their identity: 0.0 and -0.0 come back from a pair in the places where they were.

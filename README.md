@@ -84,7 +84,8 @@ not just an equal one, as 0.0 is to -0.0.
   they nor `from_rows`, `from_tableaux`, `shape` or `corners` panic, unless memory runs out or the
   check below fails.
 
-rules.stet defines the claims' terms, and proved.stet has the laws about several calls.
+rules.stet defines the claims' terms, and proved.stet has the laws about several calls and most of
+those about panics.
 
 ## What's checked at run time
 A call that adds values panics if the tableau would have more than 2^56 of them. The proofs don't
@@ -97,9 +98,11 @@ cover when that check fails.
 - That a program which imports the package can be released (test/importer.sh).
 
 ## If your program has claims
-Its release then proves again, for your own type of value, that the rows and columns stay in order.
-That takes some seconds for each type. It's tested to pass for Ints, and for a tuple, a record, a
-list of texts and a list of lists of Ints.
+Claims that don't rely on this package's cost you nothing, whatever your type of value.
 
-It fails for `List<List<F64>>`, because Stet can't yet prove anything about the order of such lists.
-A program with no claims can use that type.
+To rely on them, use `is_valid()`, which Tableau and Pair both have. Each constructor claims it, and
+each edit claims to keep it. So if your function is given a tableau, start its claim with
+`if (old numbers).is_valid()`. Your release then proves the package's claims again for your own type
+of value, which takes some seconds. That's tested to pass for Ints, and for a tuple, a record, a list
+of texts and a list of lists of Ints. It's known to fail for `[F64; 3]`, `List<(F64, F64)>`,
+`List<List<F64>>` and `Frozen<Text>`, and may for others like them.

@@ -10,23 +10,31 @@ const nearby = 16
 // Inserts a value, and returns the cell that the rows gained.
 fn Tableau.bump_down(edit self, take value: T) -> Cell {
   require has_order(value)
-  claim identical(@rows, inserted(old @rows, old value))
-    and result.row == landing_row(old @rows, old value)
-  claim result.column == width(old @rows, result.row)
 
-  proof insertion_keeps_order(@rows, value)
+  spec was_valid = (old self).is_valid()
+  claim if was_valid {
+    @is_valid()
+      and identical(@rows, inserted(old @rows, old value))
+      and result.row == landing_row(old @rows, old value)
+      and result.column == width(old @rows, result.row)
+  }
+
+  proof if was_valid { insertion_keeps_order(@rows, value) }
   proof insertion_adds_one(@rows, value)
   @size = Size.of(@size + 1) else too_many_values()
   var carried = value, column = size_of_row(@rows, 0)
   for row in 0..@rows.size {
-    invariant identical(
-      inserted(old @rows, old value),
-      @rows[..row] + inserted((old @rows)[row..], carried),
-    )
-    invariant landing_row(old @rows, old value) == row + landing_row((old @rows)[row..], carried)
+    invariant if was_valid {
+      identical(
+        inserted(old @rows, old value),
+        @rows[..row] + inserted((old @rows)[row..], carried),
+      ) and landing_row(old @rows, old value) == row + landing_row((old @rows)[row..], carried)
+    }
 
     // The carried value is less than the one below its old cell, so a bump never moves right.
-    invariant if row < @rows.size and column < @rows[row].size { carried < @rows[row][column] }
+    invariant if was_valid and row < @rows.size and column < @rows[row].size {
+      carried < @rows[row][column]
+    }
 
     column = first_greater(@rows[row], carried, min(column, @rows[row].size))
     if column == @rows[row].size {
@@ -65,21 +73,32 @@ inline fn first_greater<T: Ordered>(row: [T], value: T, limit: Int) -> Int {
 // Undoes an insertion that ended in the given row, and returns the value that was inserted.
 fn Tableau.bump_up(edit self, corner_row: Int) -> T {
   require 0 <= corner_row < @rows.size, @row_size(corner_row + 1) < @row_size(corner_row)
-  claim has_order(result)
-  claim identical(inserted(@rows, result), old @rows) and landing_row(@rows, result) == corner_row
+
+  spec was_valid = (old self).is_valid()
+  claim @size == old @size - 1
+  claim if was_valid {
+    @is_valid()
+      and has_order(result)
+      and identical(inserted(@rows, result), old @rows)
+      and landing_row(@rows, result) == corner_row
+  }
 
   var column = @rows[corner_row].size - 1
   var carried = pop_corner(edit @rows, corner_row)
   for row in reverse 0..corner_row {
     // Inserting the carried value into the rows that are done would put them back as they were.
-    invariant identical(inserted(@rows[row..], carried), (old @rows)[row..])
-    invariant landing_row(@rows[row..], carried) == corner_row - row
-    invariant 0 <= column < (old @rows)[row].size and identical((old @rows)[row][column], carried)
+    invariant if was_valid {
+      is_tableau(@rows[row..])
+        and identical(inserted(@rows[row..], carried), (old @rows)[row..])
+        and landing_row(@rows[row..], carried) == corner_row - row
+        and holds(old @rows, row, column, carried)
+    }
 
     spec lower = @rows[row + 1..]
     spec bumped = carried
+    prove if was_valid { column < @rows[row].size }
     column = last_smaller(@rows[row], carried, column)
-    proof unbump((old @rows)[row..], lower, bumped, column)
+    proof if was_valid { unbump((old @rows)[row..], lower, bumped, column) }
     swap(edit @rows[row][column], edit carried)
   }
 

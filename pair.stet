@@ -7,7 +7,9 @@ pub type Pair<T: Ordered> {
   pub readonly insertion: Tableau<T>,
   pub readonly recording: Tableau<Int>,
 }
-  claim same_shape(@insertion.rows, @recording.rows) and is_standard(@recording.rows)
+  claim every pub method {
+    if (old self).is_valid() { @is_valid() }
+  }
 
 // Why two tableaux aren't the pair of any sequence.
 pub type Mismatch = different_shapes | not_standard
@@ -23,7 +25,7 @@ Mismatch is Shown {
 
 // Makes the pair of the empty sequence.
 pub fn Pair.new() -> Pair<T> {
-  claim result.stands_for([])
+  claim result.is_valid() and result.stands_for([])
 
   Pair { insertion: Tableau.new(), recording: Tableau.new() }
 }
@@ -33,14 +35,14 @@ pub fn Pair.of<T: Ordered + Copy>(values: [T]) -> Pair<T> fails UnorderedValue {
   claim never panics except [too_many_values]
   claim terminates
   claim succeeds == all_have_order(values)
-  claim if succeeds { result.stands_for(values) }
+  claim if succeeds { result.is_valid() and result.stands_for(values) }
   claim if succeeds {
     is_longest_nondecreasing(values, width(result.insertion.rows, 0))
   }
 
   var pair = Pair<T>.new()
   for done, value in values {
-    invariant pair.stands_for(values[..done])
+    invariant pair.is_valid() and pair.stands_for(values[..done])
 
     pair.push(value)
   }
@@ -59,6 +61,10 @@ pub fn Pair.from_tableaux(take insertion: Tableau<T>, take recording: Tableau<In
   claim (fails :different_shapes) == not same_shape((old insertion).rows, (old recording).rows)
   claim if succeeds {
     identical(result.insertion, old insertion) and identical(result.recording, old recording)
+  }
+
+  claim if succeeds and (old insertion).is_valid() and (old recording).is_valid() {
+    result.is_valid()
   }
 
   if insertion.shape() != recording.shape() { fail :different_shapes }
@@ -88,42 +94,43 @@ fn counts_from_one(rows: [List<Int>]) -> Bool {
 
 // Adds a value to the end of the sequence, and returns the cell that both tableaux gained.
 pub fn Pair.push(edit self, take value: T) -> ignorable Cell fails UnorderedValue {
-  claim never panics except [too_many_values]
+  spec was_valid = (old self).is_valid()
+
   claim terminates
   claim fails == (old value != old value)
-  claim if succeeds {
+  claim if fails { identical(self, old self) }
+  claim if was_valid and succeeds {
     is_next_pair(old self, old value, self)
       and has_one_more_cell(@recording.rows, old @recording.rows, result)
-  } else {
-    identical(self, old self)
   }
 
   landing = @insertion.insert(value)
-  proof recording_stays_standard(@recording.rows, landing.row)
+  proof if was_valid { recording_stays_standard(@recording.rows, landing.row) }
   if landing.row == @recording.rows.size { @recording.rows.push([]) }
   @recording.rows[landing.row].push(@recording.size + 1)
   @recording.size = Size.of(@recording.size + 1) else too_many_values()
-  prove @recording.rows == with_corner(old @recording.rows, landing.row, @recording.size)
+  prove if was_valid {
+    @recording.rows == with_corner(old @recording.rows, landing.row, @recording.size)
+  }
+
   landing
 }
 
 // Takes the last value off the sequence, or returns none if it's empty.
 pub fn Pair.pop(edit self) -> T? {
-  claim never panics
+  spec was_valid = (old self).is_valid()
+
   claim terminates
   claim (result is none) == (old @recording.size == 0)
-  claim if result is some(value) {
-    is_next_pair(self, value, old self)
-  } else {
-    identical(self, old self)
-  }
+  claim if result is none { identical(self, old self) }
+  claim if was_valid and result is some(value) { is_next_pair(self, value, old self) }
 
   if @recording.size == 0 { return none }
-  proof greatest_ends_a_row(@recording.rows)
-  row = @recording.rows.find_where(numbers => numbers.last() == @recording.size)
+  row = row_of_greatest(@recording)
     else panic("the greatest number of a recording tableau ends a row")
 
-  proof erasing_stays_standard(@recording.rows, row)
+  proof if was_valid { erasing_stays_standard(@recording.rows, row) }
+  prove if was_valid { ends_in_corner(@insertion.rows, row) }
   _ = pop_corner(edit @recording.rows, row)
   @recording.size -= 1
   value = @insertion.bump_up(row)
@@ -131,18 +138,38 @@ pub fn Pair.pop(edit self) -> T? {
   value
 }
 
+// Returns the row in which the last insertion ended.
+fn row_of_greatest(recording: Tableau<Int>) -> Int? {
+  require recording.size > 0
+
+  spec is_recording = recording.is_valid() and is_standard(recording.rows)
+  claim if is_recording {
+    result is some(row)
+      and ends_in_corner(recording.rows, row)
+      and recording.rows[row].last() == recording.size
+  } by {
+    if result is some(row) { erasing_stays_standard(recording.rows, row) }
+  }
+
+  proof if is_recording { greatest_ends_a_row(recording.rows) }
+  recording.rows.find_where(numbers => numbers.last() == recording.size)
+}
+
 // Returns the sequence that the pair stands for.
 pub fn Pair.sequence<T: Ordered + Copy>(self) -> List<T> {
-  claim never panics
   claim terminates
-  claim @stands_for(result)
+  claim if @is_valid() { @stands_for(result) }
 
   var rest = copy self, values = List<T>()
   while rest.pop() is some(value) {
-    invariant all_have_order(values)
-    invariant identical(@insertion.rows, insert_all(rest.insertion.rows, values.reversed()))
-    invariant @recording.rows
-      == record_all(rest.insertion.rows, rest.recording.rows, values.reversed())
+    invariant if @is_valid() { rest.is_valid() }
+    invariant if @is_valid() {
+      all_have_order(values)
+        and identical(@insertion.rows, insert_all(rest.insertion.rows, values.reversed()))
+        and @recording.rows
+          == record_all(rest.insertion.rows, rest.recording.rows, values.reversed())
+    }
+
     decreases rest.recording.size
 
     proof first_then_rest(rest.insertion.rows, rest.recording.rows, value, values.reversed())
@@ -150,7 +177,7 @@ pub fn Pair.sequence<T: Ordered + Copy>(self) -> List<T> {
     values.push(value)
   }
 
-  prove rest.recording.rows.size == 0
+  prove if @is_valid() { rest.recording.rows.size == 0 }
   values.reverse()
   values
 }

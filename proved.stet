@@ -1,5 +1,5 @@
-// Laws about several calls, each stated on a function that makes them. This file is only here for
-// its proofs, and the package's users can't import it.
+// Laws about several calls, or that need a valid tableau, each stated on a function that makes the
+// calls. This file is only here for its proofs, and the package's users can't import it.
 import ./tableau {
   Cell, Pair, Tableau, all_have_order, insertion_is_one_to_one, pairing_is_one_to_one,
 }
@@ -18,6 +18,7 @@ pub fn round_trip<T: Ordered + Copy>(values: [T]) -> List<T> {
 
 // Reverse insertion, from the cell where an insertion ended, undoes that insertion.
 pub fn insert_then_reverse<T: Ordered + Copy + Owned>(edit edited: Tableau<T>, value: T) -> T {
+  proved require edited.is_valid()
   claim if value == value {
     succeeds and identical(result, value) and identical(edited, old edited)
   }
@@ -30,10 +31,47 @@ pub fn insert_then_reverse<T: Ordered + Copy + Owned>(edit edited: Tableau<T>, v
 
 // Reverse insertion accepts each cell that `corners` lists.
 pub fn reverse_from_listed_corner<T: Ordered>(edit edited: Tableau<T>, pick: Size) {
+  proved require edited.is_valid()
   claim succeeds
   claim edited.size == old edited.size - Int(pick < (old edited).corners().size)
 
   if edited.corners().get(pick) is some(corner) { _ = edited.reverse_insert(corner) }
+}
+
+// `never panics` can't have a condition, so it's claimed here for the calls that need one.
+pub fn safe_reverse_insert<T: Ordered>(edit edited: Tableau<T>, cell: Cell) {
+  proved require edited.is_valid()
+  claim never panics
+
+  _ = edited.reverse_insert(cell)
+}
+
+pub fn safe_slide_out<T: Ordered>(edit edited: Tableau<T>, cell: Cell) {
+  proved require edited.is_valid()
+  claim never panics
+
+  _ = edited.slide_out(cell)
+}
+
+pub fn safe_push<T: Ordered + Owned>(edit pair: Pair<T>, take value: T) {
+  proved require pair.is_valid()
+  claim never panics except [tableau.too_many_values]
+
+  pair.push(value)
+}
+
+pub fn safe_pop<T: Ordered>(edit pair: Pair<T>) {
+  proved require pair.is_valid()
+  claim never panics
+
+  _ = pair.pop()
+}
+
+pub fn safe_sequence<T: Ordered + Copy>(pair: Pair<T>) {
+  proved require pair.is_valid()
+  claim never panics
+
+  _ = pair.sequence()
 }
 
 // Generic code is only proved for the types that it's called with, so these call all of it.
@@ -49,5 +87,11 @@ fn call_everything<T: Ordered + Copy + Owned>(values: [T], cell: Cell) {
   var edited = Tableau.of(round_trip(values))
   for value in values { _ = insert_then_reverse(edit edited, value) }
   reverse_from_listed_corner(edit edited, 0)
-  _ = edited.slide_out(cell)
+  safe_slide_out(edit edited, cell)
+  safe_reverse_insert(edit edited, cell)
+
+  var pair = Pair.of(values)
+  if values.first() is some(value) { safe_push(edit pair, value) }
+  safe_pop(edit pair)
+  safe_sequence(pair)
 }

@@ -1,6 +1,17 @@
 // The terms that the package's claims are written in. None of this is compiled.
 part of tableau
 
+// This holds of every tableau that a user can get.
+pub spec fn Tableau.is_valid(self) -> Bool { is_tableau(@rows) and @size == cell_count(@rows) }
+
+// This holds of every pair that a user can get.
+pub spec fn Pair.is_valid(self) -> Bool {
+  @insertion.is_valid()
+    and @recording.is_valid()
+    and same_shape(@insertion.rows, @recording.rows)
+    and is_standard(@recording.rows)
+}
+
 // Rows never decrease, columns strictly increase, and no row is longer than the one above it.
 pub spec fn is_tableau<T: Exact + Ordered>(rows: [List<T>]) -> Bool {
   (every r in 0..rows.size { rows[r].size > 0 and never_decreases(rows[r]) })

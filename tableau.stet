@@ -5,10 +5,9 @@
 
 pub module
 
-// A user's release proves the claims on Tableau and Pair again, for that user's type of value, if
-// the program has any claim of its own. The prover knows less about the order of tuples and lists
-// than of numbers, so keep reasoning about order in small lemmas. And keep `must` lines and
-// `proved require` out, since they can force that proof on any user. test/importer.sh checks this.
+// A claim on a type's fields, a `must` line or a `proved require` would make users prove this
+// package again for their own type of value, and for many types that proof doesn't go through. So
+// each constructor claims `is_valid`, and each edit keeps it. test/importer.sh checks this.
 
 part bumping, sliding, pair, rules
 part proofs/insertion, proofs/removal, proofs/recording, proofs/round_trip, proofs/subsequences
@@ -18,7 +17,9 @@ pub data Cell { row: Int, column: Int }
 
 // `rows` runs from top to bottom, and has no empty row. `size` is the number of values.
 pub type Tableau<T: Ordered> { pub readonly rows: List<List<T>>, pub readonly size: Size }
-  claim is_tableau(@rows) and @size == cell_count(@rows)
+  claim every pub method {
+    if (old self).is_valid() { @is_valid() }
+  }
 
 // The value that a slide took out, and the corner that the tableau lost.
 pub data Removal<T> { value: T, vacated: Cell }
@@ -61,7 +62,7 @@ Cell is Shown {
 }
 
 pub fn Tableau.new() -> Tableau<T> {
-  claim result.rows.is_empty()
+  claim result.is_valid() and result.rows.is_empty()
 
   Tableau { rows: [], size: 0 }
 }
@@ -71,7 +72,10 @@ pub fn Tableau.of<T: Ordered + Copy>(values: [T]) -> Tableau<T> fails UnorderedV
   claim never panics except [too_many_values]
   claim terminates
   claim succeeds == all_have_order(values)
-  claim if succeeds { identical(result.rows, insert_all([], values)) }
+  claim if succeeds {
+    result.is_valid() and identical(result.rows, insert_all([], values))
+  }
+
   claim if succeeds { is_longest_nondecreasing(values, width(result.rows, 0)) }
 
   var tableau = Tableau<T>.new()
@@ -85,7 +89,7 @@ pub fn Tableau.of<T: Ordered + Copy>(values: [T]) -> Tableau<T> fails UnorderedV
 pub fn Tableau.from_rows(take rows: List<List<T>>) -> Tableau<T> fails Flaw {
   claim never panics except [too_many_values]
   claim succeeds == is_tableau(old rows)
-  claim if succeeds { identical(result.rows, old rows) }
+  claim if succeeds { result.is_valid() and identical(result.rows, old rows) }
 
   var size: Size = 0
   for row, values in rows {
@@ -119,7 +123,7 @@ fn flaw_at<T: Ordered>(rows: [List<T>], cell: Cell) -> Flaw? {
   none
 }
 
-fn too_many_values() -> never { panic("memory holds fewer than 2^56 values") }
+internal fn too_many_values() -> never { panic("memory holds fewer than 2^56 values") }
 
 // This is false only for a NaN, or a value that holds one.
 fn has_order<T: Ordered>(value: T) -> Bool { value == value }
@@ -148,7 +152,7 @@ fn size_of_row<T>(rows: [List<T>], row: Int) -> Size {
 pub fn Tableau.shape(self) -> List<Int> {
   claim never panics
   claim result.size == @rows.size and every r in 0..result.size { result[r] == @rows[r].size }
-  claim result.sum() == @size
+  claim if @is_valid() { result.sum() == @size }
 
   @rows.map(row => row.size)
 }
@@ -171,7 +175,7 @@ pub fn Tableau.corners(self) -> List<Cell> {
   claim never panics
   claim every cell: Cell { result.has(cell) == @is_corner(cell) }
   claim every i in 1..result.size { result[i - 1].row < result[i].row }
-  claim result.is_empty() == (@size == 0)
+  claim if @is_valid() { result.is_empty() == (@size == 0) }
 
   var corners = List<Cell>()
   for row, values in @rows {
@@ -188,48 +192,51 @@ pub fn Tableau.corners(self) -> List<Cell> {
 // next row in the same way, and so on until a value lands at the end of a row. Returns the cell
 // where it landed, which is a new corner.
 pub fn Tableau.insert(edit self, take value: T) -> ignorable Cell fails UnorderedValue {
+  spec was_valid = (old self).is_valid()
+
   claim never panics except [too_many_values]
   claim terminates
   claim fails == (old value != old value)
   claim if fails { identical(self, old self) }
-  claim if succeeds {
+  claim if was_valid and succeeds {
     identical(@rows, inserted(old @rows, old value))
       and result.row == landing_row(old @rows, old value)
   }
 
-  claim if succeeds {
+  claim if was_valid and succeeds {
     has_one_more_cell(@rows, old @rows, result) and has_one_more_value(@rows, old @rows, old value)
   }
 
   if not has_order(value) { fail UnorderedValue {} }
   proof insertion_adds_one(@rows, value)
   landing = @bump_down(value)
-  proof insertion_adds_its_value(old @rows, old value, @rows)
+  proof if was_valid { insertion_adds_its_value(old @rows, old value, @rows) }
   landing
 }
 
 // Runs an insertion backward from a corner. The corner's value moves up a row, in place of the
 // rightmost smaller one, which moves up in turn. Returns the value that leaves the first row.
 pub fn Tableau.reverse_insert(edit self, corner: Cell) -> T fails NotACorner {
-  claim never panics
+  spec was_valid = (old self).is_valid()
+
   claim terminates
   claim succeeds == (old self).is_corner(corner)
   claim @size == old @size - Int(succeeds)
   claim if fails { identical(self, old self) }
 
   // Inserting the result would restore the rows, and end at the same corner.
-  claim if succeeds {
+  claim if was_valid and succeeds {
     identical(inserted(@rows, result), old @rows) and landing_row(@rows, result) == corner.row
   }
 
-  claim if succeeds {
+  claim if was_valid and succeeds {
     has_one_more_cell(old @rows, @rows, corner) and has_one_more_value(old @rows, @rows, result)
   }
 
   if not @is_corner(corner) { fail NotACorner { cell: corner } }
   value = @bump_up(corner.row)
   proof insertion_adds_one(@rows, value)
-  proof insertion_adds_its_value(@rows, value, old @rows)
+  proof if was_valid { insertion_adds_its_value(@rows, value, old @rows) }
   value
 }
 
@@ -237,21 +244,22 @@ pub fn Tableau.reverse_insert(edit self, corner: Cell) -> T fails NotACorner {
 // the values to the right and below moves into the hole, until the hole reaches a corner. Returns
 // none if the cell is outside the tableau.
 pub fn Tableau.slide_out(edit self, cell: Cell) -> Removal<T>? {
-  claim never panics
+  spec was_valid = (old self).is_valid()
+
   claim terminates
   claim (result is not none) == (0 <= cell.column < width(old @rows, cell.row))
-  claim if result is some(removal) {
+  claim if result is none { identical(self, old self) }
+  claim if was_valid and result is some(removal) {
     identical(removal.value, (old @rows)[cell.row][cell.column])
       and has_one_more_cell(old @rows, @rows, removal.vacated)
       and has_one_more_value(old @rows, @rows, removal.value)
-  } else {
-    identical(self, old self)
+      and identical(@rows, slid(old @rows, cell.row, cell.column))
   }
 
-  claim if result is not none { identical(@rows, slid(old @rows, cell.row, cell.column)) }
-
   // Whichever way the hole goes, no value moves more than one cell, and those out of its way stay.
-  claim if result is some(removal) { only_shifts_between(old @rows, @rows, cell, removal.vacated) }
+  claim if was_valid and result is some(removal) {
+    only_shifts_between(old @rows, @rows, cell, removal.vacated)
+  }
 
   if @get(cell) is none { return none }
   @close_hole(cell)

@@ -50,7 +50,39 @@ fn main() {
 }
 END
 
-# Nor must a program whose claims have nothing to do with tableaux.
+# A claim that relies on the package's has them proved again, for the program's types of value.
+release <<'END'
+import local/tableau { Cell, Pair, Tableau, is_tableau }
+
+data Version is Ordered { major: Int, label: Text }
+
+fn shrunk<T: Ordered + Copy>(values: [T]) -> Tableau<T> {
+  claim if succeeds { is_tableau(result.rows) }
+
+  var pair = Pair.of(values)
+  _ = pair.pop()
+  var edited = Tableau.from_rows(pair.insertion.rows)
+  slide_out_smallest(edit edited)
+  if edited.corners().first() is some(corner) { _ = edited.reverse_insert(corner) }
+  edited
+}
+
+fn slide_out_smallest<T: Ordered>(edit edited: Tableau<T>) {
+  claim if (old edited).is_valid() { edited.is_valid() }
+
+  _ = edited.slide_out(Cell { row: 0, column: 0 })
+}
+
+fn main() {
+  _ = shrunk([2, 1, 3])
+  _ = shrunk<(Str, List<F64>)>([("a", [2.5])])
+  _ = shrunk([Version { major: 1, label: "rc" }])
+  _ = shrunk<List<Text>>([["b"]])
+  _ = shrunk<List<List<Int>>>([[[2]]])
+}
+END
+
+# A program whose claims have nothing to do with tableaux mustn't have to prove them.
 release <<'END'
 import ./calls { all_work }
 

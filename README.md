@@ -81,15 +81,11 @@ not just an equal one, as 0.0 is to -0.0.
 - `insert`, `push` and `of` refuse only a NaN or a value that holds one, and an edit that's refused
   changes nothing.
 - `of`, `insert`, `reverse_insert`, `slide_out`, `push`, `pop` and `sequence` always finish. Neither
-  they nor `from_rows`, `from_tableaux`, `shape` or `corners` panic, unless memory runs out or the
-  check below fails.
+  they nor `from_rows`, `from_tableaux`, `shape` or `corners` panic, unless memory runs out or a
+  tableau would have more than 2^56 values.
 
 rules.stet defines the claims' terms, and proved.stet has the laws about several calls and most of
 those about panics.
-
-## What's checked at run time
-A call that adds values panics if the tableau would have more than 2^56 of them. The proofs don't
-cover when that check fails.
 
 ## What's only tested
 - Other types of value, which run the same generic code. Insertion and both removals are compared

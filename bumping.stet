@@ -12,6 +12,7 @@ fn Tableau.bump_down(edit self, take value: T) -> Cell {
   require has_order(value)
 
   spec was_valid = (old self).is_valid()
+  claim @size == old @size + 1
   claim if was_valid {
     @is_valid()
       and identical(@rows, inserted(old @rows, old value))

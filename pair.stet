@@ -32,7 +32,7 @@ pub fn Pair.new() -> Pair<T> {
 
 // Makes the pair of a sequence.
 pub fn Pair.of<T: Ordered + Copy>(values: [T]) -> Pair<T> fails UnorderedValue {
-  claim never panics except [too_many_values]
+  claim never panics
   claim terminates
   claim succeeds == all_have_order(values)
   claim if succeeds { result.is_valid() and result.stands_for(values) }
@@ -43,6 +43,7 @@ pub fn Pair.of<T: Ordered + Copy>(values: [T]) -> Pair<T> fails UnorderedValue {
   var pair = Pair<T>.new()
   for done, value in values {
     invariant pair.is_valid() and pair.stands_for(values[..done])
+    invariant pair.insertion.size == done and pair.recording.size == done
 
     pair.push(value)
   }

@@ -1,7 +1,7 @@
 // Laws about several calls, or that need a valid tableau, each stated on a function that makes the
 // calls. This file is only here for its proofs, and the package's users can't import it.
 import ./tableau {
-  Cell, Pair, Tableau, all_have_order, insertion_is_one_to_one, pairing_is_one_to_one,
+  Cell, Pair, Tableau, all_have_order, cell_count, insertion_is_one_to_one, pairing_is_one_to_one,
 }
 
 // The pair of tableaux always gives back the original sequence, from nothing but its rows.
@@ -38,7 +38,24 @@ pub fn reverse_from_listed_corner<T: Ordered>(edit edited: Tableau<T>, pick: Siz
   if edited.corners().get(pick) is some(corner) { _ = edited.reverse_insert(corner) }
 }
 
+// This is README.md's limit on a tableau's size.
+const max_values = 1 << 56
+
 // `never panics` can't have a condition, so it's claimed here for the calls that need one.
+pub fn safe_from_rows<T: Ordered>(take rows: List<List<T>>) -> Tableau<T> {
+  proved require cell_count(rows) <= max_values
+  claim never panics
+
+  Tableau.from_rows(rows)
+}
+
+pub fn safe_insert<T: Ordered + Owned>(edit edited: Tableau<T>, take value: T) {
+  proved require edited.size < max_values
+  claim never panics
+
+  edited.insert(value)
+}
+
 pub fn safe_reverse_insert<T: Ordered>(edit edited: Tableau<T>, cell: Cell) {
   proved require edited.is_valid()
   claim never panics
@@ -54,8 +71,8 @@ pub fn safe_slide_out<T: Ordered>(edit edited: Tableau<T>, cell: Cell) {
 }
 
 pub fn safe_push<T: Ordered + Owned>(edit pair: Pair<T>, take value: T) {
-  proved require pair.is_valid()
-  claim never panics except [tableau.too_many_values]
+  proved require pair.is_valid(), pair.insertion.size < max_values
+  claim never panics
 
   pair.push(value)
 }
@@ -90,8 +107,12 @@ fn call_everything<T: Ordered + Copy + Owned>(values: [T], cell: Cell) {
   safe_slide_out(edit edited, cell)
   safe_reverse_insert(edit edited, cell)
 
-  var pair = Pair.of(values)
-  if values.first() is some(value) { safe_push(edit pair, value) }
+  var rebuilt = safe_from_rows(edited.rows), pair = Pair.of(values)
+  for value in values {
+    if rebuilt.size < max_values { safe_insert(edit rebuilt, value) }
+    if pair.insertion.size < max_values { safe_push(edit pair, value) }
+  }
+
   safe_pop(edit pair)
   safe_sequence(pair)
 }

@@ -69,7 +69,7 @@ pub fn Tableau.new() -> Tableau<T> {
 
 // Makes the tableau that results from inserting each value in turn.
 pub fn Tableau.of<T: Ordered + Copy>(values: [T]) -> Tableau<T> fails UnorderedValue {
-  claim never panics except [too_many_values]
+  claim never panics
   claim terminates
   claim succeeds == all_have_order(values)
   claim if succeeds {
@@ -79,7 +79,11 @@ pub fn Tableau.of<T: Ordered + Copy>(values: [T]) -> Tableau<T> fails UnorderedV
   claim if succeeds { is_longest_nondecreasing(values, width(result.rows, 0)) }
 
   var tableau = Tableau<T>.new()
-  for value in values { tableau.insert(value) }
+  for done, value in values {
+    invariant tableau.size == done
+
+    tableau.insert(value)
+  }
 
   proof first_row_is_longest(values)
   tableau
@@ -123,7 +127,7 @@ fn flaw_at<T: Ordered>(rows: [List<T>], cell: Cell) -> Flaw? {
   none
 }
 
-internal fn too_many_values() -> never { panic("memory holds fewer than 2^56 values") }
+fn too_many_values() -> never { panic("memory holds fewer than 2^56 values") }
 
 // This is false only for a NaN, or a value that holds one.
 fn has_order<T: Ordered>(value: T) -> Bool { value == value }
@@ -197,6 +201,7 @@ pub fn Tableau.insert(edit self, take value: T) -> ignorable Cell fails Unordere
   claim never panics except [too_many_values]
   claim terminates
   claim fails == (old value != old value)
+  claim @size == old @size + Int(succeeds)
   claim if fails { identical(self, old self) }
   claim if was_valid and succeeds {
     identical(@rows, inserted(old @rows, old value))

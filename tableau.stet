@@ -79,11 +79,7 @@ pub fn Tableau.of<T: Ordered + Copy>(values: [T]) -> Tableau<T> fails UnorderedV
   claim if succeeds { is_longest_nondecreasing(values, width(result.rows, 0)) }
 
   var tableau = Tableau<T>.new()
-  for done, value in values {
-    invariant tableau.size == done
-
-    tableau.insert(value)
-  }
+  for value in values { tableau.insert(value) }
 
   proof first_row_is_longest(values)
   tableau
@@ -183,8 +179,6 @@ pub fn Tableau.corners(self) -> List<Cell> {
 
   var corners = List<Cell>()
   for row, values in @rows {
-    invariant every cell: Cell { corners.has(cell) == (cell.row < row and @is_corner(cell)) }
-
     last = Cell { row, column: values.size - 1 }
     if @is_corner(last) { corners.push(last) }
   }

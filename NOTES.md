@@ -5,6 +5,10 @@
   corner (jeu de taquin), since sliding it up and left would leave rows that aren't left-aligned.
 - **Is a float an "ordered type"?** It is here, but a NaN has no place in any order. So a NaN, or a
   value that holds one, is refused.
+- **How should odd text print?** SPEC.md says nothing about printing. A value prints as it is, and
+  its width is its number of characters. So a newline in one splits its row, and wide characters such
+  as 日本語 put the columns out of line. The alternative is to escape text and measure it as a terminal
+  does.
 
 ## What must always hold
 1. Rows never decrease, columns strictly increase, and no row is longer than the one above it.

@@ -94,7 +94,8 @@ those about panics.
 - That a program which imports the package can be released (test/importer.sh).
 
 ## If your program has claims
-Claims that don't rely on this package's cost you nothing, whatever your type of value.
+If they don't rely on this package's claims, your release proves nothing about it, whatever your
+type of value.
 
 To rely on them, use `is_valid()`, which Tableau and Pair both have. Each constructor claims it, and
 each edit claims to keep it. So if your function is given a tableau, start its claim with

@@ -1,14 +1,7 @@
 # Notes
 
 ## Open questions about the spec
-- **Which way does a hole slide?** SPEC.md doesn't say. It slides right and down until it leaves at a
-  corner (jeu de taquin), since sliding it up and left would leave rows that aren't left-aligned.
-- **Is a float an "ordered type"?** It is here, but a NaN has no place in any order. So a NaN, or a
-  value that holds one, is refused.
-- **How should odd text print?** SPEC.md says nothing about printing. A value prints as it is, and
-  its width is its number of characters. So a newline in one splits its row, and wide characters such
-  as 日本語 put the columns out of line. The alternative is to escape text and measure it as a terminal
-  does.
+None.
 
 ## What must always hold
 1. Rows never decrease, columns strictly increase, and no row is longer than the one above it.
@@ -21,8 +14,17 @@
 7. A slide is jeu de taquin, and `corners()` lists just the cells that reverse removal accepts.
 8. A program that imports the package can be released, whatever its type of value, unless its own
    claims rely on the package's. README.md says more about those.
+9. Every subsequence that's given is really in the sequence, with the very values at its positions,
+   and rises or falls as asked. Equal values rise, and never fall.
+10. The best k subsequences share no position, and cover exactly as many values as the first k rows
+    of the sequence's tableau hold (for falling, its first k columns).
+11. Asking about subsequences changes nothing, and a pair answers as its present sequence would.
+12. The gate rejects any call that could make an invalid tableau or pair, even one that's added later
+    with no claim of its own.
 
 ## Other rules that a user would notice
+- A hole slides right and down, until it leaves at a corner.
+- A sequence that holds a NaN is refused for that, even if k is negative too.
 - Equal values keep their identity: 0.0 and -0.0 come back from a pair in the places where they were.
   Every edit treats the later of two equal values as the greater, so a slide that meets a tie moves
   the lower one.

@@ -51,6 +51,9 @@ Rows and columns count from 0. A *corner* is a cell with no value to its right o
 A NaN, or a value that holds one, has no place in the order, so inserting it fails with
 `UnorderedValue`.
 
+A tableau prints each value as it is, and takes its width to be its number of characters. So a
+newline in a text splits its row, and wide characters such as 日本語 put the columns out of line.
+
 ## Speed
 An insertion or its reverse makes at most one binary search in each row, and a slide takes a step
 for each row and column that it crosses. A million shuffled Ints go into a pair, or come out, in

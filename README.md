@@ -87,6 +87,10 @@ not just an equal one, as 0.0 is to -0.0.
   they nor `from_rows`, `from_tableaux`, `shape` or `corners` panic, unless memory runs out or a
   tableau would have more than 2^56 values.
 
+The first of those also covers a call that's added later, even one with no claim of its own. That
+proof is made by test/constructors.sh, so run `stet test --scripts` as well as `stet prove`. It's for
+Ints, and for floats too if proved.stet makes the call.
+
 rules.stet defines the claims' terms, and proved.stet has the laws about several calls and most of
 those about panics.
 

@@ -8,6 +8,9 @@ pub module
 // A claim on a type's fields, a `must` line or a `proved require` would make users prove this
 // package again for their own type of value, and for many types that proof doesn't go through. So
 // each constructor claims `is_valid`, and each edit keeps it. test/importer.sh checks this.
+//
+// `stet prove` can't see a constructor that leaves its claim out. test/constructors.sh does, by
+// proving a copy of the package in which `is_valid` is a claim on the types.
 
 part bumping, sliding, pair, rules
 part proofs/insertion, proofs/removal, proofs/recording, proofs/round_trip, proofs/subsequences
@@ -179,6 +182,9 @@ pub fn Tableau.corners(self) -> List<Cell> {
 
   var corners = List<Cell>()
   for row, values in @rows {
+    // The proof in test/constructors.sh needs this.
+    invariant every cell: Cell { corners.has(cell) == (cell.row < row and @is_corner(cell)) }
+
     last = Cell { row, column: values.size - 1 }
     if @is_corner(last) { corners.push(last) }
   }

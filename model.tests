@@ -78,3 +78,26 @@ pub fn longest_nondecreasing(values: [Int]) -> Int {
 pub fn all_sequences(size: Int, limit: Int) -> List<List<Int>> {
   List.filled_by(limit.pow(size), n => List.filled_by(size, i => n / limit.pow(i) % limit))
 }
+
+// Says whether the values at these positions rise, or else whether they fall.
+pub fn is_subsequence(values: [Int], positions: [Int], rises: Bool) -> Bool {
+  if positions.any(at => not (0 <= at < values.size)) { return false }
+  for i in 1..positions.size {
+    if positions[i - 1] >= positions[i] { return false }
+    if (values[positions[i - 1]] <= values[positions[i]]) != rises { return false }
+  }
+
+  true
+}
+
+// Returns the positions of every longest subsequence, earliest first, by trying them all.
+pub fn all_longest(values: [Int], rises: Bool) -> List<List<Int>> {
+  var found: List<List<Int>> = [[]]
+  for at in 0..values.size {
+    longer = found.map(positions => positions + [at])
+    found.append(longer.filter(positions => is_subsequence(values, positions, rises)))
+  }
+
+  greatest = found.map(positions => positions.size).max()
+  found.filter(positions => positions.size == greatest).sorted()
+}

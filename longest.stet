@@ -1,0 +1,62 @@
+// The longest rising or falling subsequence.
+part of tableau
+
+// A rising subsequence never decreases, and a falling one strictly decreases.
+pub type Direction = rising | falling
+
+// Some positions in a sequence, which ascend and count from 0, and the values that are there.
+pub data Subsequence<T> { positions: List<Int>, values: List<T> }
+
+// Returns the longest subsequence. Of several, it's the one whose positions come earliest.
+pub fn longest<T: Ordered + Copy>(values: [T], direction: Direction) -> Subsequence<T>
+    fails UnorderedValue {
+  if not values.all(has_order) { fail UnorderedValue {} }
+  subsequence_at(values, earliest_longest(values, direction))
+}
+
+// Returns the longest subsequence of the pair's sequence.
+pub fn Pair.longest<T: Ordered + Copy>(self, direction: Direction) -> Subsequence<T> {
+  values = @sequence()
+  subsequence_at(values, earliest_longest(values, direction))
+}
+
+fn subsequence_at<T: Copy>(values: [T], take positions: List<Int>) -> Subsequence<T> {
+  picked = positions.map(position => values[position])
+  Subsequence { positions, values: picked }
+}
+
+inline fn can_follow<T: Ordered>(earlier: T, later: T, direction: Direction) -> Bool {
+  match direction {
+    :rising => earlier <= later
+    :falling => later < earlier
+  }
+}
+
+// Returns, for each position, the size of the longest subsequence that starts there.
+//
+// Of two positions with the same size, the later value can't follow the earlier. So whatever the
+// later can follow, the earlier can too.
+fn longest_from_each<T: Ordered>(values: [T], direction: Direction) -> List<Int> {
+  // `starts[n]` is the earliest position so far whose size is n + 1.
+  var sizes = List.filled(values.size, 0), starts = List<Int>()
+  for at in reverse 0..values.size {
+    rest = starts.partition_point(start => can_follow(values[at], values[start], direction))
+    if rest == starts.size { starts.push(at) } else { starts[rest] = at }
+    sizes[at] = rest + 1
+  }
+
+  sizes
+}
+
+// Returns the positions of the longest subsequence. Each is the next one that starts a subsequence
+// of just the size that's still needed.
+fn earliest_longest<T: Ordered>(values: [T], direction: Direction) -> List<Int> {
+  sizes = longest_from_each(values, direction)
+  greatest = sizes.max() else 0
+  var positions = List<Int>()
+  for at, size in sizes {
+    if size == greatest - positions.size { positions.push(at) }
+  }
+
+  positions
+}

@@ -1,5 +1,6 @@
 // Slow, plain versions of the spec's rules, for the tests to compare the package with. They call
 // nothing of the package's.
+import big
 
 // With so few values, generated sequences are full of ties.
 pub type Small = Int where 0 <= it <= 5
@@ -100,4 +101,27 @@ pub fn all_longest(values: [Int], rises: Bool) -> List<List<Int>> {
 
   greatest = found.map(positions => positions.size).max()
   found.filter(positions => positions.size == greatest).sorted()
+}
+
+// Counts the longest subsequences of a longer sequence, from those that end at each position.
+pub fn count_longest(values: [Int], rises: Bool) -> big.Nat {
+  var ending_at = List<(Int, big.Nat)>()
+  for value in values {
+    before = List.filled_by(ending_at.size, i => i).filter(i => (values[i] <= value) == rises)
+    (size, count) = tally(before.map(i => ending_at[i]))
+    ending_at.push((size + 1, count))
+  }
+
+  tally(ending_at).1
+}
+
+// Returns the greatest size, and the total of the counts that go with it.
+fn tally(sizes_and_counts: [(Int, big.Nat)]) -> (Int, big.Nat) {
+  greatest = sizes_and_counts.map(each => each.0).max() else return (0, big.Nat.from_u64(1))
+  var total = big.Nat.zero()
+  for (size, count) in sizes_and_counts {
+    if size == greatest { total = total.add(count) }
+  }
+
+  (greatest, total)
 }

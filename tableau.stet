@@ -12,7 +12,9 @@ pub module
 // `stet prove` can't see a constructor that leaves its claim out. test/constructors.sh does, by
 // proving a copy of the package in which `is_valid` is a claim on the types.
 
-part bumping, sliding, pair, longest, rules
+import big
+
+part bumping, sliding, pair, longest, counting, rules
 part proofs/insertion, proofs/removal, proofs/recording, proofs/round_trip, proofs/subsequences
 
 // A position in a tableau. The top left cell is row 0, column 0.

@@ -1,0 +1,83 @@
+// The number of longest subsequences, as the package's users see it.
+import big
+import random
+import tableau { Direction, Pair, Tableau, UnorderedValue, count_longest }
+import ../model { Small }
+
+type Short = List<Small> where it.size <= 12
+
+// Returns the counts for rising and for falling.
+fn counts<T: Ordered + Copy>(values: [T]) -> Text {
+  pair = Pair.of(values)
+  for direction in Direction.all {
+    expect pair.count_longest(direction) == count_longest(values, direction)
+  }
+
+  "{count_longest(values, :rising)} {count_longest(values, :falling)}"
+}
+
+test "the longest are counted" {
+  expect counts([4, 1, 5, 3, 2]) == "4 2"
+  expect count_longest([2, 4, 7, 9, 5, 1, 3, 6, 8], :rising).to_u64() == 1
+  expect counts<Str>(["pear", "fig", "plum", "kiwi", "lime"]) == "1 5"
+}
+
+test "equal values in other positions count separately" {
+  expect counts([2, 2, 1, 1, 2]) == "2 4"
+  expect counts([7, 7, 7]) == "1 3"
+  expect counts([0.0, -0.0, -1.0, 0.0]) == "1 2"
+}
+
+test "the empty sequence has one longest" { expect counts<Int>([]) == "1 1" }
+
+test "a count can outgrow an Int" {
+  expect counts(List.filled_by(200, i => (i ^ 1) + 1)) == "1267650600228229401496703205376 100"
+}
+
+test "a sequence with a NaN has no count" {
+  direction = each(Direction.all)
+  expect count_longest([1.0, 0.0 / 0.0, 2.0], direction) fails UnorderedValue {}
+  expect count_longest<List<F64>>([[0.0 / 0.0]], direction) fails UnorderedValue {}
+}
+
+test "a pair's count follows its edits" {
+  var pair = Pair.from_tableaux(
+    Tableau<Int>.from_rows([[1, 2], [3, 4]]),
+    Tableau<Int>.from_rows([[1, 3], [2, 4]]),
+  )
+
+  expect pair.count_longest(:rising).to_u64() == 3
+  _ = pair.pop()
+  expect pair.count_longest(:rising).to_u64() == 2
+  pair.push(5)
+  expect pair.count_longest(:rising).to_u64() == 2
+}
+
+fn expect_searched_count(values: [Int]) {
+  expect counts(values)
+    == "{model.all_longest(values, true).size} {model.all_longest(values, false).size}"
+}
+
+test "the count is the number that a search finds" (values: Short) {
+  expect_searched_count(values.map(value => Int(value)))
+}
+
+test "the count is right for every short sequence" {
+  for values in model.all_sequences(each(0..=6), 4) { expect_searched_count(values) }
+}
+
+// Values that stray a little from a slope have huge counts, and levels of every kind.
+test "large counts match the model" {
+  var rng = random.new(3)
+  spread = each(3, 5, 12, 1000)
+  (slope, direction) = each((1, Direction.rising), (-1, Direction.falling))
+  values = List.filled_by(500, i => slope * i + rng.below(spread))
+  count = count_longest(values, direction)
+  expect count == model.count_longest(values, direction == :rising)
+  expect spread != 5 or count.bit_length() > 64
+}
+
+test "a reversed sequence with ties has the product of their sizes" {
+  values = List.filled_by(3000, i => -(i / 3))
+  expect count_longest(values, :falling) == big.Nat.from_u64(3).pow(1000)
+}

@@ -125,3 +125,22 @@ fn tally(sizes_and_counts: [(Int, big.Nat)]) -> (Int, big.Nat) {
 
   (greatest, total)
 }
+
+// Returns the most values that k subsequences with no position in common can cover, by trying every
+// way. `ends` has the last value of each one that's been started.
+pub fn most_covered(values: [Int], rises: Bool, k: Int, ends: [Int] = []) -> Int {
+  value = values.first() else return 0
+  var most = most_covered(values[1..], rises, k, ends)
+  if ends.size < k {
+    most = max(most, 1 + most_covered(values[1..], rises, k, ends + [value]))
+  }
+
+  for i, end in ends {
+    if (end <= value) != rises { continue }
+    var extended = copy ends
+    extended[i] = value
+    most = max(most, 1 + most_covered(values[1..], rises, k, extended))
+  }
+
+  most
+}

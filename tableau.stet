@@ -14,7 +14,7 @@ pub module
 
 import big
 
-part bumping, sliding, pair, longest, counting, rules
+part bumping, sliding, pair, longest, counting, together, chains, rules
 part proofs/insertion, proofs/removal, proofs/recording, proofs/round_trip, proofs/subsequences
 
 // A position in a tableau. The top left cell is row 0, column 0.

@@ -63,6 +63,8 @@ fn total_in(totals: [big.Nat], span: Span) -> big.Nat {
 
 // Multiplies by halves, so that few of the products are large.
 fn product(factors: [big.Nat]) -> big.Nat {
+  claim terminates
+
   match factors {
     [] => big.Nat.from_u64(1)
     [only] => only

@@ -11,7 +11,7 @@ cp "$package/package.stet" .
 mkdir src
 
 cat > src/calls.stet <<'END'
-import local/tableau { Cell, Pair, Tableau }
+import local/tableau { Cell, Pair, Tableau, best_together, count_longest, longest }
 
 // Makes every call that the package offers, on a middle, a low and a high value.
 pub fn all_work<T: Ordered + Copy + Shown>(values: [T]) -> Bool {
@@ -28,6 +28,17 @@ pub fn all_work<T: Ordered + Copy + Shown>(values: [T]) -> Bool {
   is_slid = edited.shape() == [2] and edited.row_size(0) == 2 and edited.get(corner) == values[2]
   is_drawn = "{edited}".ends_with("{values[2]}")
   is_recovered and is_popped and is_slid and edited.is_corner(corner) and is_drawn
+    and all_answer(values)
+}
+
+fn all_answer<T: Ordered + Copy>(values: [T]) -> Bool {
+  pair = Pair.of(values)
+  found = longest(values, :rising)
+  count = count_longest(values, :rising)
+  best = best_together(values, :falling, 2)
+  found.positions == [0, 2] and found == pair.longest(:rising)
+    and count.to_u64() == 2 and count == pair.count_longest(:rising)
+    and best.map(each => each.positions) == [[0, 1], [2]] and best == pair.best_together(:falling, 2)
 }
 END
 

@@ -68,6 +68,7 @@ fn product(factors: [big.Nat]) -> big.Nat {
   match factors {
     [] => big.Nat.from_u64(1)
     [only] => only
+    // allow(deep-input): each call halves the list.
     else => product(factors[..factors.size / 2]).mul(product(factors[factors.size / 2..]))
   }
 }

@@ -1,7 +1,8 @@
 // Laws about several calls, or that need a valid tableau, each stated on a function that makes the
 // calls. This file is only here for its proofs, and the package's users can't import it.
 import ./tableau {
-  Cell, Pair, Tableau, all_have_order, cell_count, insertion_is_one_to_one, pairing_is_one_to_one,
+  Cell, Direction, Pair, Tableau, longest, all_have_order, cell_count, insertion_is_one_to_one,
+  pairing_is_one_to_one,
 }
 
 // The pair of tableaux always gives back the original sequence, from nothing but its rows.
@@ -115,4 +116,8 @@ fn call_everything<T: Ordered + Copy + Owned>(values: [T], cell: Cell) {
 
   safe_pop(edit pair)
   safe_sequence(pair)
+  for direction in Direction.all {
+    _ = longest(values, direction)
+    _ = pair.longest(direction)
+  }
 }

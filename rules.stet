@@ -228,3 +228,40 @@ pub spec fn is_longest_nondecreasing<T: Exact + Ordered>(values: [T], size: Int)
       if picks_nondecreasing(values, picks) { picks.size <= size }
     }
 }
+
+// The later value can come after the earlier one in a subsequence.
+pub spec fn follows<T: Exact + Ordered>(earlier: T, later: T, direction: Direction) -> Bool {
+  if direction == :rising { earlier <= later } else { earlier > later }
+}
+
+// The values at these positions, which increase, rise or fall as asked.
+pub spec fn picks_subsequence<T: Exact + Ordered>(
+  values: [T],
+  direction: Direction,
+  picks: [Int],
+) -> Bool {
+  (every pick in picks { 0 <= pick < values.size }) and every i in 1..picks.size {
+    picks[i - 1] < picks[i] and follows(values[picks[i - 1]], values[picks[i]], direction)
+  }
+}
+
+// It has the very values that the sequence has at its positions.
+pub spec fn Subsequence.is_taken_from(self, values: [T]) -> Bool {
+  @values.size == @positions.size and every i in 0..@positions.size {
+    0 <= @positions[i] < values.size and identical(@values[i], values[@positions[i]])
+  }
+}
+
+// No subsequence is longer, and none that's as long has its nth position earlier, for any n.
+pub spec fn is_earliest_longest<T: Exact + Ordered>(
+  values: [T],
+  direction: Direction,
+  picks: [Int],
+) -> Bool {
+  picks_subsequence(values, direction, picks) and every other: List<Int> {
+    if picks_subsequence(values, direction, other) {
+      other.size < picks.size
+        or (other.size == picks.size and every i in 0..picks.size { picks[i] <= other[i] })
+    }
+  }
+}

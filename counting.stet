@@ -8,6 +8,8 @@ part of tableau
 // Returns how many longest subsequences there are. Two are different if their positions differ.
 pub fn count_longest<T: Ordered>(values: [T], direction: Direction) -> big.Nat
     fails UnorderedValue {
+  claim succeeds == all_have_order(values)
+
   if not values.all(has_order) { fail UnorderedValue {} }
   count_by_levels(values, direction)
 }

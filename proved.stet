@@ -1,8 +1,8 @@
 // Laws about several calls, or that need a valid tableau, each stated on a function that makes the
 // calls. This file is only here for its proofs, and the package's users can't import it.
 import ./tableau {
-  Cell, Direction, Pair, Tableau, longest, all_have_order, cell_count, insertion_is_one_to_one,
-  pairing_is_one_to_one,
+  Cell, Direction, Pair, Tableau, all_have_order, best_together, cell_count, count_longest,
+  insertion_is_one_to_one, longest, pairing_is_one_to_one,
 }
 
 // The pair of tableaux always gives back the original sequence, from nothing but its rows.
@@ -119,5 +119,8 @@ fn call_everything<T: Ordered + Copy + Owned>(values: [T], cell: Cell) {
   for direction in Direction.all {
     _ = longest(values, direction)
     _ = pair.longest(direction)
+    _ = count_longest(values, direction)
+    _ = best_together(values, direction, 2)
+    _ = pair.best_together(direction, 2)
   }
 }

@@ -265,3 +265,63 @@ pub spec fn is_earliest_longest<T: Exact + Ordered>(
     }
   }
 }
+
+// Each of these is a subsequence, none is empty, and no two share a position.
+pub spec fn are_apart<T: Exact + Ordered>(
+  values: [T],
+  direction: Direction,
+  chains: [List<Int>],
+) -> Bool {
+  (every chain in chains {
+    chain.size > 0 and picks_subsequence(values, direction, chain)
+  })
+    and every j in 0..chains.size {
+      every i in 0..j {
+        every at in chains[i] { not chains[j].has(at) }
+      }
+    }
+}
+
+// The longest come first, and those of one size are in order of their first positions.
+pub spec fn are_longest_first(chains: [List<Int>]) -> Bool {
+  (every chain in chains { chain.size > 0 }) and every i in 1..chains.size {
+    chains[i - 1].size > chains[i].size
+      or (chains[i - 1].size == chains[i].size and chains[i - 1][0] < chains[i][0])
+  }
+}
+
+// There's a chain for each of the first k rows, or for falling, columns. Together they have as many
+// positions as those have cells.
+pub spec fn cover_first_lines<T: Exact>(
+  rows: [List<T>],
+  direction: Direction,
+  k: Int,
+  chains: [List<Int>],
+) -> Bool {
+  if direction == :rising {
+    0 <= k
+      and chains.size == min(k, rows.size)
+      and cell_count(chains) == cell_count(rows[..chains.size])
+  } else {
+    chains.size == min(k, width(rows, 0))
+      and cell_count(chains) == rows.sum(row => min(k, row.size))
+  }
+}
+
+// These are the positions of the best k subsequences. For a k of 1, that's the longest.
+pub spec fn are_best<T: Exact + Ordered>(
+  values: [T],
+  direction: Direction,
+  k: Int,
+  chains: [List<Int>],
+) -> Bool {
+  are_apart(values, direction, chains)
+    and are_longest_first(chains)
+    and if k == 0 or values.size == 0 {
+      chains.size == 0
+    } else if k == 1 {
+      chains.size == 1 and is_earliest_longest(values, direction, chains[0])
+    } else {
+      cover_first_lines(insert_all([], values), direction, k, chains)
+    }
+}

@@ -63,19 +63,26 @@ END
 
 # A claim that relies on the package's has them proved again, for the program's types of value.
 release <<'END'
-import local/tableau { Cell, Pair, Tableau, is_tableau }
+import local/tableau { Cell, Pair, Tableau, is_tableau, longest, picks_subsequence }
 
 data Version is Ordered { major: Int, label: Text }
 
 fn shrunk<T: Ordered + Copy>(values: [T]) -> Tableau<T> {
   claim if succeeds { is_tableau(result.rows) }
 
+  _ = rising_positions(values)
   var pair = Pair.of(values)
   _ = pair.pop()
   var edited = Tableau.from_rows(pair.insertion.rows)
   slide_out_smallest(edit edited)
   if edited.corners().first() is some(corner) { _ = edited.reverse_insert(corner) }
   edited
+}
+
+fn rising_positions<T: Ordered + Copy>(values: [T]) -> List<Int> {
+  claim if succeeds { picks_subsequence(values, :rising, result) }
+
+  longest(values, :rising).positions
 }
 
 fn slide_out_smallest<T: Ordered>(edit edited: Tableau<T>) {

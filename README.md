@@ -2,7 +2,8 @@
 Young tableaux of any ordered type, as a Stet package. A tableau is a stack of left-aligned rows, in
 which rows never decrease, columns strictly increase, and no row is longer than the one above it.
 This one has bumping insertion, its reverse and sliding deletion, and turns a sequence into a pair
-of tableaux and back (the Robinson-Schensted correspondence).
+of tableaux and back (the Robinson-Schensted correspondence). It also finds the subsequences that the
+shape counts.
 
 Add it to your project with `stet add PATH/TO/THIS/FOLDER local/tableau`, and then:
 
@@ -54,11 +55,47 @@ A NaN, or a value that holds one, has no place in the order, so inserting it fai
 A tableau prints each value as it is, and takes its width to be its number of characters. So a
 newline in a text splits its row, and wide characters such as 日本語 put the columns out of line.
 
+## Subsequences
+A `:rising` subsequence never decreases, and a `:falling` one strictly decreases. A `Subsequence` has
+its `positions` in the sequence, which ascend and count from 0, and the very `values` that are there.
+
+```stet
+import local/tableau { Pair, best_together, count_longest, longest }
+
+fn main() {
+  values = [4, 1, 5, 3, 2]
+  found = longest(values, :rising)
+  Console.print("{found.values} at {found.positions}")   // [4, 5] at [0, 2]
+  Console.print("{count_longest(values, :rising)}")      // 4
+
+  best = best_together(values, :falling, 2)
+  Console.print("{best.map(each => each.positions)}")    // [[2, 3, 4], [0, 1]]
+
+  pair = Pair.of(values)
+  Console.print("{pair.longest(:falling).values}")       // [4, 3, 2]
+}
+```
+
+| Call | What it does |
+|-|-|
+| `longest(values, direction)` | Returns the longest. Of several, it's the one with the earliest first position, then the earliest second, and so on. It's empty for the empty sequence. |
+| `count_longest(values, direction)` | Returns how many are longest, exactly, as a `big.Nat`. Two are different if their positions differ. The empty sequence has one. |
+| `best_together(values, direction, k)` | Returns k that share no position, and cover as many values as any k can. That's as many as the first k rows hold, or for falling, columns. None is empty, so there's at most one for each row or column. They're listed longest first, and then by first position. A k of 1 gives the longest, and a negative k fails with `NegativeK`. |
+
+A plain sequence that holds a NaN fails with `UnorderedValue`, whatever k is. A pair has the same
+three as methods, without `values`, and answers for its present sequence.
+
 ## Speed
 An insertion or its reverse makes at most one binary search in each row, and a slide takes a step
 for each row and column that it crosses. A million shuffled Ints go into a pair, or come out, in
 7 to 9 seconds. The worst case is a falling sequence, whose time grows with the square of its size:
 20,000 values take about half a second.
+
+For a million Ints in any order, `longest` takes under 0.1 s. `count_longest` takes under 0.3 s if
+they're shuffled, sorted or reversed, with or without ties. In other orders its time and memory can
+grow with the size of the sequence times the digits of the count. `best_together` takes about 0.1 s
+at most for 5,000 Ints and any k, and at worst its time grows with the square of the size. A pair
+adds the time of `sequence()`.
 
 ## What's proved
 These are proved for five types of value: Int, F64, Text, the tuple `(Text, List<F64>)`, and a record
@@ -86,15 +123,29 @@ not just an equal one, as 0.0 is to -0.0.
 - `of`, `insert`, `reverse_insert`, `slide_out`, `push`, `pop` and `sequence` always finish. Neither
   they nor `from_rows`, `from_tableaux`, `shape` or `corners` panic, unless memory runs out or a
   tableau would have more than 2^56 values.
+- `longest` gives a subsequence that rises or falls as asked, with the very values at its positions.
+  None is longer, and none that's as long has any of its positions earlier. The same goes for a pair
+  and its `sequence()`, and for `best_together` with a k of 1. A k of 0 gives none. On a plain
+  sequence, `longest` always finishes, and never panics.
+- The three questions refuse only a sequence with a NaN, or a negative k.
 
-The first of those also covers a call that's added later, even one with no claim of its own. That
-proof is made by test/constructors.sh, so run `stet test --scripts` as well as `stet prove`. It's for
-Ints, and for floats too if proved.stet makes the call.
+A call that's added later has to make valid tableaux and pairs too, even if it has no claim of its
+own. That proof is made by test/constructors.sh, so run `stet test --scripts` as well as
+`stet prove`. It's for Ints, and for floats too if proved.stet makes the call.
 
 rules.stet defines the claims' terms, and proved.stet has the laws about several calls and most of
 those about panics.
 
+## What's checked on every call
+For a k of 2 or more, `best_together` checks its answer, and would panic sooner than give a wrong
+one. So it's proved that any answer has subsequences that rise or fall as asked, hold the very values
+at their positions, share none, and are listed in order. There's one for each of the first k rows (or
+columns) of the sequence's tableau, and they cover just as many values as those hold.
+
 ## What's only tested
+- That `best_together` always passes its check, that no other k cover more (Greene's theorem), and
+  that a pair makes the same choice as its sequence.
+- The number that `count_longest` gives, and that the longest falling is as long as the first column.
 - Other types of value, which run the same generic code. Insertion and both removals are compared
   with a plain model on other tuples and records.
 - Which `Flaw` is reported, the cell in a `NotACorner`, `==` and printing.

@@ -7,6 +7,11 @@ fn main() {
   Console.print("Inserting {sequence} gives\n{pair.insertion}")
   Console.print("The insertions ended in this order:\n{pair.recording}")
   Console.print("The longest nondecreasing subsequence has {pair.insertion.row_size(0)} values.")
+  earliest = pair.longest(:rising)
+  count = pair.count_longest(:rising)
+  Console.print("The earliest of {count} is {earliest.values}, at {earliest.positions}.")
+  best = pair.best_together(:falling, 2)
+  Console.print("The best two falling are {best.map(each => each.values)}.")
 
   // The rows are all that has to be kept.
   insertion = Tableau.from_rows(pair.insertion.rows)

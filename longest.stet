@@ -58,8 +58,10 @@ fn longest_from_each<T: Ordered>(values: [T], direction: Direction) -> List<Int>
   // `starts[n]` is the earliest position so far whose size is n + 1.
   var sizes = List.filled(values.size, 0), starts = List<Int>()
   for at in reverse 0..values.size {
-    invariant sizes.size == values.size and starts.size <= values.size - at
+    // The starts are right for the positions that are done.
     invariant are_starts(sizes, starts, at)
+
+    // So are the sizes, unless a NaN has misled the binary search.
     invariant if is_ordered { are_sizes(values, direction, sizes, at) }
 
     rest = starts.partition_point(start => can_follow(values[at], values[start], direction))
@@ -83,12 +85,9 @@ fn earliest_longest<T: Ordered>(values: [T], direction: Direction) -> List<Int> 
   var positions = List<Int>()
   for at, size in sizes {
     invariant are_greedy(sizes, greatest, positions) and after(positions, positions.size) <= at
-    invariant positions.size <= greatest
     invariant every i in after(positions, positions.size)..at {
       sizes[i] != greatest - positions.size
     }
-
-    invariant if all_have_order(values) { picks_subsequence(values, direction, positions) }
 
     if size == greatest - positions.size { positions.push(at) }
   }

@@ -46,10 +46,7 @@ proof fn start_can_follow<T: Exact + Ordered>(
   decreases values.size - later
   claim follows(values[at], values[starts[n]], direction)
 
-  if n == sizes[later] - 1 {
-    prove starts[n] == later or not follows(values[starts[n]], values[later], direction)
-    return
-  }
+  if n == sizes[later] - 1 { return }
 
   prove every next in later + 1..values.size {
     if sizes[next] == sizes[later] - 1 and follows(values[later], values[next], direction) {

@@ -89,6 +89,10 @@ fn earliest_longest<T: Ordered>(values: [T], direction: Direction) -> List<Int> 
       sizes[i] != greatest - positions.size
     }
 
+    // A user whose values are tuples needs these.
+    invariant positions.size <= greatest
+    invariant if all_have_order(values) { picks_subsequence(values, direction, positions) }
+
     if size == greatest - positions.size { positions.push(at) }
   }
 

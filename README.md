@@ -80,7 +80,7 @@ fn main() {
 |-|-|
 | `longest(values, direction)` | Returns the longest. Of several, it's the one with the earliest first position, then the earliest second, and so on. It's empty for the empty sequence. |
 | `count_longest(values, direction)` | Returns how many are longest, exactly, as a `big.Nat`. Two are different if their positions differ. The empty sequence has one. |
-| `best_together(values, direction, k)` | Returns k that share no position, and cover as many values as any k can. That's as many as the first k rows hold, or for falling, columns. None is empty, so there's at most one for each row or column. They're listed longest first, and then by first position. A k of 1 gives the longest, and a negative k fails with `NegativeK`. |
+| `best_together(values, direction, k)` | Returns k that share no position, and cover as many values as any k can. That's as many as the first k rows hold, or for falling, columns. None is empty, so there's at most one for each row or column. They're listed longest first, and then by first position. Where several choices are best, the same sequence and k always give the same one. A k of 1 gives the longest, and a negative k fails with `NegativeK`. |
 
 A plain sequence that holds a NaN fails with `UnorderedValue`, whatever k is. A pair has the same
 three as methods, without `values`, and answers for its present sequence.

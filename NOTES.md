@@ -1,7 +1,10 @@
 # Notes
 
 ## Open questions about the spec
-None.
+- Should a tableau with equal values in one row have a transpose? The ticket asks for the transpose
+  of any tableau, but that of `1 1 / 2` would have the column 1, 1, which breaks rule 1. Rule 1 is
+  kept, so just those tableaux are refused, as is a pair whose insertion tableau is one of them.
+  Their columns could be read by a call that gives plain lists, if that's wanted.
 
 ## What must always hold
 1. Rows never decrease, columns strictly increase, and no row is longer than the one above it.
@@ -21,6 +24,9 @@ None.
 11. Asking about subsequences changes nothing, and a pair answers as its present sequence would.
 12. The gate rejects any call that could make an invalid tableau or pair, even one that's added later
     with no claim of its own.
+13. A transpose has, in row c and column r, the very value that was in row r and column c. A pair's
+    is made of the transposes of its two tableaux. Asking for one changes nothing.
+14. Transposing a transpose gives back the very tableau or pair that it came from.
 
 ## Other rules that a user would notice
 - A hole slides right and down, until it leaves at a corner.

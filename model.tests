@@ -62,6 +62,12 @@ pub fn slide_out(edit rows: List<List<Int>>, r: Int, c: Int) -> (Int, Int) {
   slide_out(edit rows, next_r, next_c)
 }
 
+// Returns each column, read from the top down. They needn't be a tableau's rows.
+pub fn columns(rows: [List<Int>]) -> List<List<Int>> {
+  top = rows.first() else return []
+  List.filled_by(top.size, c => rows.filter(row => c < row.size).map(row => row[c]))
+}
+
 pub fn longest_nondecreasing(values: [Int]) -> Int {
   var ending_at = List.filled(values.size, 1)
   for last in 0..values.size {

@@ -14,7 +14,7 @@ pub module
 
 import big
 
-part bumping, sliding, pair, longest, counting, together, chains, rules
+part bumping, sliding, pair, transposing, longest, counting, together, chains, rules
 part proofs/insertion, proofs/removal, proofs/recording, proofs/round_trip, proofs/subsequences
 part proofs/longest
 

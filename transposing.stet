@@ -1,4 +1,4 @@
-// Flipping a tableau over its diagonal.
+// Flipping a tableau or a pair over its diagonal.
 part of tableau
 
 // Equal values can share a row but not a column, so a tableau with such a row has no transpose. The
@@ -20,6 +20,12 @@ pub fn Tableau.transposed<T: Ordered + Copy>(self) -> Tableau<T> fails RepeatInR
   }
 
   Tableau { rows: columns_of(@rows), size: @size }
+}
+
+// Returns a new pair, made of the transposes of this one's tableaux. Only the insertion tableau can
+// have a repeat.
+pub fn Pair.transposed<T: Ordered + Copy>(self) -> Pair<T> fails RepeatInRow {
+  Pair { insertion: @insertion.transposed(), recording: @recording.transposed() }
 }
 
 fn columns_of<T: Copy>(rows: [List<T>]) -> List<List<T>> {

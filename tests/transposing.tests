@@ -1,5 +1,5 @@
 // Transposes, as the package's users see them.
-import tableau { Cell, Removal, RepeatInRow, Tableau }
+import tableau { Cell, Pair, Removal, RepeatInRow, Tableau }
 import ../model
 
 fn at(row: Int, column: Int) -> Cell { Cell { row, column } }
@@ -90,4 +90,57 @@ test "a tableau is transposed just if its columns make a tableau" (values: List<
 
 test "every small tableau is transposed just if its columns make a tableau" {
   for values in model.all_sequences(each(0..=6), 5) { expect_matches_the_model(values) }
+}
+
+test "a pair's transpose is a pair like any other" {
+  first = Pair.of([4, 1, 5, 3, 2])
+  var flipped = first.transposed()
+  expect flipped.insertion.rows == [[1, 3, 4], [2, 5]]
+  expect flipped.recording.rows == [[1, 2, 5], [3, 4]]
+  expect flipped == Pair.from_tableaux(first.insertion.transposed(), first.recording.transposed())
+  expect flipped.sequence() == [2, 5, 1, 3, 4] and flipped.transposed() == first
+
+  expect flipped.longest(:rising).positions == [0, 3, 4]
+  expect flipped.count_longest(:rising).to_u64() == 2
+  expect flipped.best_together(:rising, 2).sum(each => each.positions.size) == 5
+
+  flipped.push(6)
+  expect flipped.sequence() == [2, 5, 1, 3, 4, 6] and first.sequence() == [4, 1, 5, 3, 2]
+  expect flipped.pop() == 6 and flipped.pop() == 4 and flipped.sequence() == [2, 5, 1, 3]
+}
+
+test "the empty pair is its own transpose" {
+  expect Pair<Int>.new().transposed() == Pair<Int>.new()
+}
+
+test "a pair of texts has a transpose, whether they're owned or borrowed" {
+  fruit = Pair<Text>.of(["pear", "fig", "plum"])
+  expect fruit.insertion.rows == [["fig", "plum"], ["pear"]]
+  expect fruit.transposed().insertion.rows == [["fig", "pear"], ["plum"]]
+  expect fruit.transposed().sequence() == ["fig", "plum", "pear"]
+
+  words = "pear fig plum".words().list()
+  expect Pair.of(words).transposed().sequence() == ["fig", "plum", "pear"]
+}
+
+test "a pair is refused only if equal values share a row" {
+  expect Pair.of([2, 2, 1, 1]).transposed() fails RepeatInRow { cell: Cell { row: 0, column: 1 } }
+  expect Pair.of([2, 1, 2]).transposed().sequence() == [2, 2, 1]
+}
+
+test "every small pair's transpose swaps rising for falling, and transposes back" {
+  for values in model.all_sequences(each(0..=5), 5) {
+    first = Pair.of(values)
+    columns = model.columns(first.insertion.rows)
+    if not model.is_tableau(columns) {
+      expect first.transposed() fails RepeatInRow { .. }
+      continue
+    }
+
+    flipped = first.transposed()
+    expect flipped.insertion.rows == columns
+    expect flipped.recording.rows == model.columns(first.recording.rows)
+    expect flipped == Pair.of(flipped.sequence()) and flipped.transposed() == first
+    expect flipped.longest(:rising).values.size == first.longest(:falling).values.size
+  }
 }

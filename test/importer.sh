@@ -28,7 +28,7 @@ pub fn all_work<T: Ordered + Copy + Shown>(values: [T]) -> Bool {
   is_slid = edited.shape() == [2] and edited.row_size(0) == 2 and edited.get(corner) == values[2]
   is_drawn = "{edited}".ends_with("{values[2]}")
   is_recovered and is_popped and is_slid and edited.is_corner(corner) and is_drawn
-    and all_answer(values)
+    and all_answer(values) and all_transpose(values)
 }
 
 fn all_answer<T: Ordered + Copy>(values: [T]) -> Bool {
@@ -39,6 +39,11 @@ fn all_answer<T: Ordered + Copy>(values: [T]) -> Bool {
   found.positions == [0, 2] and found == pair.longest(:rising)
     and count.to_u64() == 2 and count == pair.count_longest(:rising)
     and best.map(each => each.positions) == [[0, 1], [2]] and best == pair.best_together(:falling, 2)
+}
+
+fn all_transpose<T: Ordered + Copy>(values: [T]) -> Bool {
+  Tableau.of(values).transposed() == Tableau.of(values.reversed())
+    and Pair.of(values).transposed().sequence() == [values[1], values[2], values[0]]
 }
 END
 

@@ -116,6 +116,7 @@ fn call_everything<T: Ordered + Copy + Owned>(values: [T], cell: Cell) {
 
   safe_pop(edit pair)
   safe_sequence(pair)
+  _ = rebuilt.transposed()
   for direction in Direction.all {
     _ = longest(values, direction)
     _ = pair.longest(direction)

@@ -325,3 +325,21 @@ pub spec fn are_best<T: Exact + Ordered>(
       cover_first_lines(insert_all([], values), direction, k, chains)
     }
 }
+
+// Each has, in row r and column c, the very value that the other has in row c and column r.
+pub spec fn are_transposes<T: Exact>(a: [List<T>], b: [List<T>]) -> Bool {
+  is_mirrored_in(a, b) and is_mirrored_in(b, a)
+}
+
+spec fn is_mirrored_in<T: Exact>(rows: [List<T>], other: [List<T>]) -> Bool {
+  every r in 0..rows.size {
+    every c in 0..rows[r].size { holds(other, c, r, rows[r][c]) }
+  }
+}
+
+// Each value is greater than the one to its left. In a tableau, that's so unless two are equal.
+pub spec fn has_no_repeat<T: Exact + Ordered>(rows: [List<T>]) -> Bool {
+  every row in rows {
+    every c in 1..row.size { row[c - 1] < row[c] }
+  }
+}

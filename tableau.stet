@@ -16,7 +16,7 @@ import big
 
 part bumping, sliding, pair, transposing, longest, counting, together, chains, rules
 part proofs/insertion, proofs/removal, proofs/recording, proofs/round_trip, proofs/subsequences
-part proofs/longest
+part proofs/longest, proofs/transposing
 
 // A position in a tableau. The top left cell is row 0, column 0.
 pub data Cell { row: Int, column: Int }

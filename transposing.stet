@@ -13,13 +13,26 @@ RepeatInRow is Shown {
 
 // Returns a new tableau, whose rows are this one's columns.
 pub fn Tableau.transposed<T: Ordered + Copy>(self) -> Tableau<T> fails RepeatInRow {
+  claim terminates
+  claim if @is_valid() { succeeds == has_no_repeat(@rows) }
+  claim if @is_valid() and succeeds {
+    result.is_valid() and are_transposes(@rows, result.rows) and has_no_repeat(result.rows)
+  }
+
+  claim if @is_valid() and succeeds {
+    result.size == @size and every x: T { copies(result.rows, x) == copies(@rows, x) }
+  }
+
   for row, values in @rows {
     for column in 1..values.size {
       if values[column - 1] == values[column] { fail RepeatInRow { cell: Cell { row, column } } }
     }
   }
 
-  Tableau { rows: columns_of(@rows), size: @size }
+  proof if @is_valid() { columns_increase(@rows) }
+  columns = columns_of(@rows)
+  proof if @is_valid() { transpose_keeps_order(@rows, columns) }
+  Tableau { rows: columns, size: @size }
 }
 
 // Returns a new pair, made of the transposes of this one's tableaux. Only the insertion tableau can
@@ -29,9 +42,32 @@ pub fn Pair.transposed<T: Ordered + Copy>(self) -> Pair<T> fails RepeatInRow {
 }
 
 fn columns_of<T: Copy>(rows: [List<T>]) -> List<List<T>> {
+  spec is_narrowing = narrows(rows)
+  claim if is_narrowing {
+    are_transposes(rows, result) and every column in result { column.size > 0 }
+  }
+
+  claim cell_count(result) == cell_count(rows)
+  claim every x: T { copies(result, x) == copies(rows, x) }
+
   var columns = List.filled_by(size_of_row(rows, 0), _ => List<T>())
-  for values in rows {
-    for column, value in values { columns[column].push(value) }
+  for row, values in rows {
+    invariant columns.size == width(rows, 0)
+    invariant if is_narrowing { are_columns_up_to(rows, columns, row, 0) }
+    invariant cell_count(columns) == cell_count(rows[..row])
+    invariant every x: T { copies(columns, x) == copies(rows[..row], x) }
+
+    for column, value in values {
+      invariant columns.size == width(rows, 0)
+      invariant if is_narrowing { are_columns_up_to(rows, columns, row, column) }
+      invariant cell_count(columns) == cell_count(rows[..row]) + column
+      invariant every x: T {
+        copies(columns, x)
+          == copies(rows[..row], x) + values[..column].count(each => identical(each, x))
+      }
+
+      columns[column].push(value)
+    }
   }
 
   columns

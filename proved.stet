@@ -2,7 +2,7 @@
 // calls. This file is only here for its proofs, and the package's users can't import it.
 import ./tableau {
   Cell, Direction, Pair, Tableau, all_have_order, best_together, cell_count, count_longest,
-  insertion_is_one_to_one, longest, pairing_is_one_to_one,
+  has_no_repeat, insertion_is_one_to_one, longest, pairing_is_one_to_one, transpose_is_unique,
 }
 
 // The pair of tableaux always gives back the original sequence, from nothing but its rows.
@@ -37,6 +37,31 @@ pub fn reverse_from_listed_corner<T: Ordered>(edit edited: Tableau<T>, pick: Siz
   claim edited.size == old edited.size - Int(pick < (old edited).corners().size)
 
   if edited.corners().get(pick) is some(corner) { _ = edited.reverse_insert(corner) }
+}
+
+// Transposing a transpose gives back the very tableau that it came from.
+pub fn transpose_twice<T: Ordered + Copy>(first: Tableau<T>) -> Tableau<T> {
+  proved require first.is_valid()
+  claim never panics
+  claim if has_no_repeat(first.rows) { succeeds and identical(result, first) }
+
+  flipped = first.transposed()
+  back = flipped.transposed()
+  proof transpose_is_unique(flipped.rows, back.rows, first.rows)
+  back
+}
+
+// The same goes for a pair.
+pub fn transpose_pair_twice<T: Ordered + Copy>(first: Pair<T>) -> Pair<T> {
+  proved require first.is_valid()
+  claim never panics
+  claim if has_no_repeat(first.insertion.rows) { succeeds and identical(result, first) }
+
+  flipped = first.transposed()
+  back = flipped.transposed()
+  proof transpose_is_unique(flipped.insertion.rows, back.insertion.rows, first.insertion.rows)
+  proof transpose_is_unique(flipped.recording.rows, back.recording.rows, first.recording.rows)
+  back
 }
 
 // This is README.md's limit on a tableau's size.
@@ -116,7 +141,8 @@ fn call_everything<T: Ordered + Copy + Owned>(values: [T], cell: Cell) {
 
   safe_pop(edit pair)
   safe_sequence(pair)
-  _ = rebuilt.transposed()
+  _ = transpose_twice(rebuilt)
+  _ = transpose_pair_twice(pair)
   for direction in Direction.all {
     _ = longest(values, direction)
     _ = pair.longest(direction)

@@ -15,6 +15,12 @@ RepeatInRow is Shown {
 pub fn Tableau.transposed<T: Ordered + Copy>(self) -> Tableau<T> fails RepeatInRow {
   claim terminates
   claim if @is_valid() { succeeds == has_no_repeat(@rows) }
+
+  // It's only refused if no tableau could be the answer.
+  claim if @is_valid() and fails {
+    every other: List<List<T>> { not (is_tableau(other) and are_transposes(@rows, other)) }
+  }
+
   claim if @is_valid() and succeeds {
     result.is_valid() and are_transposes(@rows, result.rows) and has_no_repeat(result.rows)
   }
@@ -38,10 +44,28 @@ pub fn Tableau.transposed<T: Ordered + Copy>(self) -> Tableau<T> fails RepeatInR
 // Returns a new pair, made of the transposes of this one's tableaux. Only the insertion tableau can
 // have a repeat.
 pub fn Pair.transposed<T: Ordered + Copy>(self) -> Pair<T> fails RepeatInRow {
-  Pair { insertion: @insertion.transposed(), recording: @recording.transposed() }
+  claim terminates
+  claim if @is_valid() { succeeds == has_no_repeat(@insertion.rows) }
+  claim if @is_valid() and succeeds {
+    result.is_valid()
+      and are_transposes(@insertion.rows, result.insertion.rows)
+      and are_transposes(@recording.rows, result.recording.rows)
+      and has_no_repeat(result.insertion.rows)
+  }
+
+  proof if @is_valid() { standard_has_no_repeat(@recording.rows) }
+  insertion = @insertion.transposed()
+  recording = @recording.transposed()
+  proof if @is_valid() {
+    transposes_share_a_shape(@insertion.rows, insertion.rows, @recording.rows, recording.rows)
+  }
+
+  Pair { insertion, recording }
 }
 
 fn columns_of<T: Copy>(rows: [List<T>]) -> List<List<T>> {
+  require rows.all(row => row.size <= rows[0].size)
+
   spec is_narrowing = narrows(rows)
   claim if is_narrowing {
     are_transposes(rows, result) and every column in result { column.size > 0 }

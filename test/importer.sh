@@ -76,6 +76,7 @@ fn shrunk<T: Ordered + Copy>(values: [T]) -> Tableau<T> {
   claim if succeeds { is_tableau(result.rows) }
 
   _ = rising_positions(values)
+  _ = flipped(values)
   var pair = Pair.of(values)
   _ = pair.pop()
   var edited = Tableau.from_rows(pair.insertion.rows)
@@ -88,6 +89,12 @@ fn rising_positions<T: Ordered + Copy>(values: [T]) -> List<Int> {
   claim if succeeds { picks_subsequence(values, :rising, result) }
 
   longest(values, :rising).positions
+}
+
+fn flipped<T: Ordered + Copy>(values: [T]) -> Pair<T> {
+  claim if succeeds { result.is_valid() }
+
+  Pair.of(values).transposed()
 }
 
 fn slide_out_smallest<T: Ordered>(edit edited: Tableau<T>) {

@@ -56,8 +56,6 @@ proof fn transpose_keeps_order<T: Exact + Ordered>(rows: [List<T>], columns: [Li
 proof fn repeat_is_counted(rows: [List<Int>], r: Int, c: Int) {
   require 0 <= r < rows.size, 1 <= c < rows[r].size
   claim if rows[r][c - 1] == rows[r][c] { copies(rows, rows[r][c]) > 1 }
-
-  prove rows[r] == rows[r][..c] + rows[r][c..]
 }
 
 proof fn standard_has_no_repeat(rows: List<List<Int>>) {
@@ -81,22 +79,10 @@ proof fn transposes_share_a_shape<T: Exact, U: Exact>(
   require every column in a_columns { column.size > 0 }
   require every column in b_columns { column.size > 0 }
   claim same_shape(a_columns, b_columns)
-
-  prove every c in 0..a_columns.size { has_cell(b_columns, c, a_columns[c].size - 1) } by {
-    prove holds(a, a_columns[c].size - 1, c, a_columns[c][a_columns[c].size - 1])
-    prove holds(b_columns, c, a_columns[c].size - 1, b[a_columns[c].size - 1][c])
-  }
-
-  prove every c in 0..b_columns.size { has_cell(a_columns, c, b_columns[c].size - 1) } by {
-    prove holds(b, b_columns[c].size - 1, c, b_columns[c][b_columns[c].size - 1])
-    prove holds(a_columns, c, b_columns[c].size - 1, a[b_columns[c].size - 1][c])
-  }
 }
 
 internal proof fn transpose_is_unique<T: Exact>(rows: [List<T>], a: [List<T>], b: [List<T>]) {
   require are_transposes(rows, a), are_transposes(rows, b)
   require every row in a { row.size > 0 }, every row in b { row.size > 0 }
   claim identical(a, b)
-
-  transposes_share_a_shape(rows, a, rows, b)
 }

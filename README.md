@@ -3,7 +3,7 @@ Young tableaux of any ordered type, as a Stet package. A tableau is a stack of l
 which rows never decrease, columns strictly increase, and no row is longer than the one above it.
 This one has bumping insertion, its reverse and sliding deletion, and turns a sequence into a pair
 of tableaux and back (the Robinson-Schensted correspondence). It also finds the subsequences that the
-shape counts.
+shape counts, and transposes a tableau or a pair.
 
 Add it to your project with `stet add PATH/TO/THIS/FOLDER local/tableau`, and then:
 
@@ -38,6 +38,7 @@ Rows and columns count from 0. A *corner* is a cell with no value to its right o
 | `insert(value)` | Bumps the leftmost greater value of each row into the next, and returns the cell where that ended. |
 | `reverse_insert(corner)` | Runs an insertion backward from any corner, and returns the value that leaves the first row. Any other cell fails with `NotACorner`. |
 | `slide_out(cell)` | Deletes any cell's value, and slides the hole out (jeu de taquin). Returns the `value` and the `vacated` corner, or none if there's no such cell. |
+| `transposed()` | Returns a new tableau whose rows are this one's columns. Fails with `RepeatInRow` if a row holds two equal values. |
 | `rows`, `size`, `get(cell)`, `row_size(row)`, `shape()`, `corners()`, `is_corner(cell)` | Read it. `==` compares two, and `"{numbers}"` draws one. |
 
 ## Pair
@@ -47,6 +48,7 @@ Rows and columns count from 0. A *corner* is a cell with no value to its right o
 | `Pair.from_tableaux(insertion, recording)` | Joins two tableaux of one shape, of which the second holds each number from 1 to its size once. Others fail with a `Mismatch`. |
 | `push(value)`, `pop()` | Adds a value to the end of the sequence, or takes the last one off. |
 | `sequence()` | Returns the whole sequence. |
+| `transposed()` | Returns a new pair, made of the transposes of the two tableaux. Fails with `RepeatInRow` if a row of `insertion` holds two equal values. |
 | `insertion`, `recording` | The values, and the number n in the cell where the nth insertion ended. They're read-only, so slide in a copy. |
 
 A NaN, or a value that holds one, has no place in the order, so inserting it fails with
@@ -85,6 +87,29 @@ fn main() {
 A plain sequence that holds a NaN fails with `UnorderedValue`, whatever k is. A pair has the same
 three as methods, without `values`, and answers for its present sequence.
 
+## Transposes
+The value in row r, column c goes to row c, column r. What comes back is a tableau or a pair like any
+other, and editing it doesn't touch the first.
+
+```stet
+import local/tableau { Pair, Tableau }
+
+fn main() {
+  numbers = Tableau<Int>.from_rows([[1, 2, 4, 7], [3, 5], [6]])
+  flipped = numbers.transposed()
+  Console.print("{flipped.rows}")                        // [[1, 3, 6], [2, 5], [4], [7]]
+  Console.print("{flipped.shape()}")                     // [3, 2, 1, 1], the conjugate shape
+
+  pair = Pair.of([4, 1, 5, 3, 2])
+  Console.print("{pair.transposed().sequence()}")        // [2, 5, 1, 3, 4]
+}
+```
+
+**A tableau with equal values in one row has no transpose,** since they would share a column, and
+columns strictly increase. That goes for 0.0 beside -0.0 too. The `cell` of the `RepeatInRow` is the
+first in reading order whose value equals the one to its left. Equal values in different rows are
+fine, so `[[1, 2], [2]]` has a transpose, and so does any tableau of distinct values.
+
 ## Speed
 An insertion or its reverse makes at most one binary search in each row, and a slide takes a step
 for each row and column that it crosses. A million shuffled Ints go into a pair, or come out, in
@@ -96,6 +121,8 @@ they're shuffled, sorted or reversed, with or without ties. In other orders its 
 grow with the size of the sequence times the digits of the count. `best_together` takes about 0.1 s
 at most for 5,000 Ints and any k, and at worst its time grows with the square of the size. A pair
 adds the time of `sequence()`.
+
+Transposing a tableau or a pair of a million Ints takes under 0.1 s, whatever the shape.
 
 ## What's proved
 These are proved for five types of value: Int, F64, Text, the tuple `(Text, List<F64>)`, and a record
@@ -128,6 +155,12 @@ not just an equal one, as 0.0 is to -0.0.
   and its `sequence()`, and for `best_together` with a k of 1. A k of 0 gives none. On a plain
   sequence, `longest` always finishes, and never panics.
 - The three questions refuse only a sequence with a NaN, or a negative k.
+- A transpose has, in row c and column r, the very value that was in row r and column c, and has no
+  other cell. A pair's is a valid pair, made of the transposes of its two tableaux. Transposing
+  either again gives back the very tableau or pair that you began with.
+- `transposed` refuses a tableau just if a row holds two equal values, and then no tableau could be
+  its transpose. It refuses a pair just if it refuses its `insertion`. It always finishes, and never
+  panics unless memory runs out.
 
 A call that's added later has to make valid tableaux and pairs too, even if it has no claim of its
 own. That proof is made by test/constructors.sh, so run `stet test --scripts` as well as
@@ -148,7 +181,7 @@ columns) of the sequence's tableau, and they cover just as many values as those 
 - The number that `count_longest` gives, and that the longest falling is as long as the first column.
 - Other types of value, which run the same generic code. Insertion and both removals are compared
   with a plain model on other tuples and records.
-- Which `Flaw` is reported, the cell in a `NotACorner`, `==` and printing.
+- Which `Flaw` is reported, the cell in a `NotACorner` or a `RepeatInRow`, `==` and printing.
 - That a program which imports the package can be released (test/importer.sh).
 
 ## If your program has claims

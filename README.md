@@ -129,7 +129,8 @@ These are proved for five types of value: Int, F64, Text, the tuple `(Text, List
 of a float, a text and an Int. Where a value is kept, moved or returned, it's that very value, and
 not just an equal one, as 0.0 is to -0.0.
 - Whatever you call, rows never decrease, columns strictly increase, and no row is longer than the
-  one above it. `from_rows` accepts exactly the rows that are like that.
+  one above it. `from_rows` accepts just the rows that are like that, if none is empty or holds a
+  NaN.
 - `insert` follows the bumping rule, and adds just its value and the cell that it returns. Each
   removal takes out just the value that it returns, and one corner.
 - `reverse_insert`, from the cell where the last insertion ended, undoes it. From any corner, it
@@ -141,8 +142,9 @@ not just an equal one, as 0.0 is to -0.0.
   other cell. Those are just the cells that `reverse_insert` accepts, and only an empty tableau has
   none.
 - A sequence's pair gives that sequence back, even when it's rebuilt from nothing but its rows. And
-  any pair that `from_tableaux` accepts is the pair of the sequence that it gives. It refuses just
-  the tableaux that the table above says, with `different_shapes` whenever the shapes differ.
+  any pair that `from_tableaux` accepts is the pair of the sequence that it gives.
+- `from_tableaux` refuses two tableaux just if their shapes differ (`different_shapes`), or the
+  second doesn't hold each number from 1 to its size once.
 - After `Tableau.of` or `Pair.of`, the first row is as long as the input's longest nondecreasing
   subsequence. Inserting the values one at a time makes the same rows.
 - `insert`, `push` and `of` refuse only a NaN or a value that holds one, and an edit that's refused
@@ -151,10 +153,11 @@ not just an equal one, as 0.0 is to -0.0.
   they nor `from_rows`, `from_tableaux`, `shape` or `corners` panic, unless memory runs out or a
   tableau would have more than 2^56 values.
 - `longest` gives a subsequence that rises or falls as asked, with the very values at its positions.
-  None is longer, and none that's as long has any of its positions earlier. The same goes for a pair
-  and its `sequence()`, and for `best_together` with a k of 1. A k of 0 gives none. On a plain
-  sequence, `longest` always finishes, and never panics.
-- The three questions refuse only a sequence with a NaN, or a negative k.
+  None is longer, and of those that are as long, it comes earliest. A pair's `longest` is that of its
+  `sequence()`. On a plain sequence, `longest` always finishes, and never panics.
+- `best_together` gives that same subsequence for a k of 1, and none for a k of 0 or an empty
+  sequence.
+- `longest`, `count_longest` and `best_together` fail with an error only for a NaN or a negative k.
 - A transpose has, in row c and column r, the very value that was in row r and column c, and has no
   other cell. A pair's is a valid pair, made of the transposes of its two tableaux. Transposing
   either again gives back the very tableau or pair that you began with.
@@ -162,9 +165,10 @@ not just an equal one, as 0.0 is to -0.0.
   its transpose. It refuses a pair just if it refuses its `insertion`. It always finishes, and never
   panics unless memory runs out.
 
-A call that's added later has to make valid tableaux and pairs too, even if it has no claim of its
-own. That proof is made by test/constructors.sh, so run `stet test --scripts` as well as
-`stet prove`. It's for Ints, and for floats too if proved.stet makes the call.
+If you add a call to the package, test/constructors.sh proves that it makes only valid tableaux and
+pairs, even if it has no claim of its own. So run `stet test --scripts` as well as `stet prove`. That
+proof is only for Ints, so it would miss a call that lets a NaN in. To cover floats too, make the call
+from `call_everything` in proved.stet.
 
 rules.stet defines the claims' terms, and proved.stet has the laws about several calls and most of
 those about panics.
@@ -176,6 +180,7 @@ at their positions, share none, and are listed in order. There's one for each of
 columns) of the sequence's tableau, and they cover just as many values as those hold.
 
 ## What's only tested
+- That `count_longest`, `best_together` and a pair's `longest` finish, and don't panic.
 - That `best_together` always passes its check, that no other k cover more (Greene's theorem), and
   that a pair makes the same choice as its sequence.
 - The number that `count_longest` gives, and that the longest falling is as long as the first column.
@@ -194,3 +199,8 @@ each edit claims to keep it. So if your function is given a tableau, start its c
 of value, which takes some seconds. That's tested to pass for Ints, and for a tuple, a record, a list
 of texts and a list of lists of Ints. It's known to fail for `[F64; 3]`, `List<(F64, F64)>`,
 `List<List<F64>>` and `Frozen<Text>`, and may for others like them.
+
+Most of the proofs about panics are in proved.stet, which you can't import. So under `must not panic`,
+a plain call of `insert`, `reverse_insert`, `slide_out`, `transposed` or `sequence` can stop your
+release. Wrap the call in a function of your own, as proved.stet's `safe_slide_out` does, or use
+`must only panic explicitly`.

@@ -40,3 +40,43 @@ None breaks a promise to a user, but each could hurt one. The worst is first.
    Ints until proved.stet calls it. No call that's there today has this slip.
 5. **Most sequences with many ties have no transpose,** such as that of `1 1`. This is the open
    question in NOTES.md, and the refusals were right in every case that I tried.
+
+## 2027-01-09, at 82f3467
+**No bug found.** This review looked where the one above didn't, again from projects that import the
+package.
+
+### What I tried
+- Large answers. 72 counts of up to 100,000 values, the greatest with 12,974 digits, agreed with
+  another algorithm in Python. A million falling values in threes gave every digit of 3^333,333.
+- `best_together` against a search of all choices, on 1,500 sequences of up to 21 values, with no
+  tableau involved. It also gave the right cover for 12 orders of 20,000 values.
+- Known answers. I joined 400 pairs of random standard tableaux: rectangles, staircases, hooks and
+  long rows. Each sequence gave its pair back, swapping the two gave the inverse permutation, and the
+  best k covered what the shape says.
+- Which `Flaw` is reported, and its text, for all 621,436 lists of up to three rows of up to three
+  values, from 1, 2, 3 and NaN.
+- 21 types of value against their ranks, also under valgrind. Among them were `()`, an empty record,
+  borrowed words and slices, trees, bytes, distinct and refined types, dates and infinities.
+- An importer built for Python, JavaScript and Wasm, which all agreed. A pair as a constant, a pair
+  that 32 tasks use at once, and a pair joined from its own tableaux.
+- Forging an invalid tableau through JSON, bytes, `take` or a test's generated parameters. Stet
+  refused each one.
+- Times for a million F64s, i128s and texts. No transpose took over 0.14 s.
+
+### More gaps for the owner to decide
+README.md allows the times in the first two, but gives no scale. The worst is first.
+1. **`best_together` can take minutes even when the tableau has just two rows.** Take 0 to 499,999
+   twice over, and ask for the best two rising. The answer is right, but takes **144 s**, while a k of
+   1, or making the pair and getting its sequence, takes about 0.05 s. Two sorted lists of random
+   Ints, one after the other, are as slow: 1.5 s for 100,000 values, and 5.6 s for 200,000. A million
+   random 0s and 1s take 0.3 s if half are 1s, and 38 s if nine in ten are. Unlike gap 2 above, these
+   are sequences that insert quickly. I don't count it as a bug only because the ticket asked for
+   5,000 values, and README.md says that the time can grow with the square of the size.
+2. **Taking out the smallest value again and again is slow in a long row.** Emptying the tableau of
+   100,000 sorted Ints by `slide_out` of row 0, column 0 takes 33 s. In a row of a million, each slide
+   takes 7 ms, so emptying it would take about an hour. A square of a million empties in 6 s.
+3. **README.md's advice for `must not panic` leaves out two things.** `count_longest` and
+   `best_together` stop such a release even when they're wrapped. And a wrapper for `insert` that
+   requires `is_valid()`, as `safe_slide_out` does, is refused. It has to require a size below 2^56,
+   as `safe_insert` does. The advice worked for `reverse_insert`, `transposed` and `sequence`, and
+   `must only panic explicitly` worked for all of these.

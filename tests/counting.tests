@@ -1,7 +1,7 @@
 // The number of longest subsequences, as the package's users see it.
 import big
 import random
-import tableau { Direction, Pair, Tableau, UnorderedValue, count_longest }
+import tableau { Direction, Pair, Tableau, UnorderedValue, count_longest, longest }
 import ../model { Small }
 
 type Short = List<Small> where it.size <= 12
@@ -32,6 +32,12 @@ test "the empty sequence has one longest" { expect counts<Int>([]) == "1 1" }
 
 test "a count can outgrow an Int" {
   expect counts(List.filled_by(200, i => (i ^ 1) + 1)) == "1267650600228229401496703205376 100"
+}
+
+test "the wobble of 6 has 36 longest" {
+  values = [-1, -2, -3, -4, -5, -6, 0, -2, -4, 3, 1, -1]
+  expect longest(values, :rising).values.size == 3
+  expect count_longest(values, :rising).to_u64() == 36
 }
 
 test "a sequence with a NaN has no count" {

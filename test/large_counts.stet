@@ -1,17 +1,26 @@
 // Counts the longest subsequences of large sequences, under limits on memory and time, and prints
 // the times.
 import big
+import random
 import tableau { Direction, count_longest }
 import tasks
+import ./orders
 
 data WrongAnswer { name: Text }
+data OverLimit { name: Text, direction: Direction }
 
 const megabyte = 1_000_000
 
 fn count_within(memory: Int, name: Str, values: [Int], direction: Direction) -> big.Nat {
   start = Clock.monotonic()
   limits = tasks.Limits { cpu: :total(30s), memory }
-  count = tasks.isolated(limits: limits, () => count_longest(values, direction))
+  count = tasks.isolated(
+    limits: limits,
+    () => count_longest(values, direction),
+  ) catch tasks.StopReport(_) {
+    fail OverLimit { name, direction }
+  }
+
   Console.print("{name}, {direction}: {count.bit_length()} bits in {Clock.monotonic() - start}")
   count
 }
@@ -44,4 +53,65 @@ fn run_wobbles() {
   if largest.decimal().size != 69_669 { fail WrongAnswer { name: "largest wobble" } }
 }
 
-fn main() { run_wobbles() }
+const prime = 1_000_000_007
+
+data Tally { size: Int, count: Int }
+
+fn Tally.add(edit self, other: Tally) {
+  if other.size > @size { self = other } else if other.size == @size { @count += other.count }
+  @count %= prime
+}
+
+// Counts in another way, modulo a prime. A Fenwick tree over the values tallies the longest that
+// end in each range of them.
+fn count_modulo(values: [Int], direction: Direction) -> Int {
+  sorted = values.sorted()
+  var tree = List.filled(values.size + 1, Tally { size: 0, count: 0 })
+  var all = Tally { size: 0, count: 1 }
+  for value in values {
+    less = sorted.partition_point(each => each < value)
+    var node = if direction == :rising { less + 1 } else { values.size - less }
+    var earlier = if direction == :rising { node } else { node - 1 }
+    var tally = Tally { size: 0, count: 1 }
+    while earlier > 0 {
+      tally.add(tree[earlier])
+      earlier -= earlier & -earlier
+    }
+
+    tally.size += 1
+    all.add(tally)
+    while node < tree.size {
+      tree[node].add(tally)
+      node += node & -node
+    }
+  }
+
+  all.count
+}
+
+// In any order, a count takes under 500 bytes for each value, and is right.
+fn run_drawn(size: Size) {
+  var rng = random.new(1)
+  for order in orders.all() {
+    values = order.draw(edit rng, size)
+    name = "{order}"
+    for direction in Direction.all {
+      count = count_within(500 * size, name, values, direction)
+      division = count.div_rem(big.Nat.from_u64(prime)) else panic("a prime isn't zero")
+      if division.remainder.to_u64() != u64(count_modulo(values, direction)) {
+        fail WrongAnswer { name }
+      }
+    }
+  }
+}
+
+// An argument sets the size of the drawn sequences.
+fn main() {
+  size = match Env.args() {
+    [argument] => argument.to_int() else panic("the size has to be a number")
+    else => 200_000
+  }
+
+  run_drawn(size)
+  run_wobbles()
+}

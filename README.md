@@ -116,11 +116,12 @@ for each row and column that it crosses. A million shuffled Ints go into a pair,
 7 to 9 seconds. The worst case is a falling sequence, whose time grows with the square of its size:
 20,000 values take about half a second.
 
-For a million Ints in any order, `longest` takes under 0.1 s. `count_longest` takes under 0.3 s if
-they're shuffled, sorted or reversed, with or without ties. In other orders its time and memory can
-grow with the size of the sequence times the digits of the count. `best_together` takes about 0.1 s
-at most for 5,000 Ints and any k, and at worst its time grows with the square of the size. A pair
-adds the time of `sequence()`.
+For a million Ints in any order, `longest` takes under 0.1 s, and `count_longest` takes under 500 MB.
+Counting takes under 0.3 s if they're shuffled, sorted or reversed, with or without ties. In other
+orders its time can grow with the size of the sequence times the digits of the count, to about 10 s.
+
+`best_together` takes about 0.1 s at most for 5,000 Ints and any k, and at worst its time grows with
+the square of the size. A pair adds the time of `sequence()`.
 
 Transposing a tableau or a pair of a million Ints takes under 0.1 s, whatever the shape.
 

@@ -24,24 +24,27 @@ fn count_by_levels<T: Ordered>(values: [T], direction: Direction) -> big.Nat {
   var levels = List.filled(sizes.max() else 0, List<Int>())
   for at, size in sizes { levels[size - 1].push(at) }
 
-  // `totals[n]`, times all the factors, counts the ways to go on from a level's first n positions.
-  var totals = totals_of_ones(size_of_row(levels, 0)), factors = List<big.Nat>()
+  // A *stretch* is the levels above one whose positions each count as 1, and `ones` is that level's
+  // size. The answer is the count of the last stretch's top level, times all the factors.
+  var ones = size_of_row(levels, 0), stretch = List<List<Term>>(), factors = List<big.Nat>()
   for level in 1..levels.size {
-    spans = levels[level].map(at => followers(values, at, levels[level - 1], direction))
+    below = levels[level - 1]
+    terms = levels[level].map(at => Term { span: followers(values, at, below, direction) })
 
     // A count that the whole level shares is set aside. Otherwise a sorted sequence with many ties
     // would have a huge number to add at each of its values.
-    if spans.all(span => span == spans[0]) {
-      factors.push(total_in(totals, spans[0]))
-      totals = totals_of_ones(spans.size)
+    if terms.all(term => term.span == terms[0].span) {
+      factors.push(total_in(ones, replace(edit stretch, []), terms[0].span))
+      ones = terms.size
     } else {
-      var next: List<big.Nat> = [big.Nat.zero()]
-      for done, span in spans { next.push(next[done].add(total_in(totals, span))) }
-      totals = next
+      stretch.push(terms)
     }
   }
 
-  if not levels.is_empty() { factors.push(totals[totals.size - 1]) }
+  if levels.last() is some(top) {
+    factors.push(total_in(ones, stretch, Span { start: 0, end: top.size }))
+  }
+
   product(factors)
 }
 
@@ -55,12 +58,71 @@ fn followers<T: Ordered>(values: [T], at: Int, below: [Int], direction: Directio
   }
 }
 
-fn totals_of_ones(size: Int) -> List<big.Nat> {
-  List.filled_by(size + 1, n => big.Nat.from_u64(u64(n)))
+// A limb is whole bytes, and leaves room in an Int for a sum of three.
+const limb_bytes = 7
+const limb_bits = 8 * limb_bytes
+
+// More limbs to a digit take more memory, and fewer take more passes.
+const digit_limbs = 8
+
+type Limb = Int where 0 <= it < 1 << limb_bits
+type Digit = [Limb; digit_limbs]
+type Carry = Int where -1 <= it <= 1
+
+// A position adds the count of a span of the level below to its own level's running total. `carry`
+// is what that sum passes on from one digit to the next.
+data Term { span: Span, carry: Carry = 0 }
+
+// Returns the count of a span of a stretch's top level.
+//
+// A level can have a huge count at each of very many positions, so no running total is held whole.
+// Each pass up the levels works out the next higher digit of them all, and keeps just the carries.
+fn total_in(ones: Int, take stretch: List<List<Term>>, span: Span) -> big.Nat {
+  if stretch.is_empty() { return big.Nat.from_u64(u64(span.end - span.start)) }
+
+  // The answer is the total of one more level, which has just this term.
+  stretch.push([Term { span }])
+
+  // `totals[n]` is this pass's digit of the count of a level's first n positions.
+  var totals = List.filled_by(ones + 1, n => digit_of(n)), next = List<Digit>()
+  var bytes = List<u8>(), lowest = 0
+  loop {
+    for edit terms in stretch[lowest..] {
+      next.grow_to(terms.size + 1, digit_of(0))
+      for n, edit term in terms { term.add(totals, next[n], edit next[n + 1]) }
+      swap(edit totals, edit next)
+    }
+
+    for limb in totals[1] { bytes.extend(u64(limb).le_bytes()[..limb_bytes]) }
+
+    // The levels below the first carry have only zeros from here on, so they're left out. There's
+    // always such a level, since the first one's totals fit in a digit.
+    lowest += stretch[lowest..].find_where(terms => terms.any(term => term.carry != 0)) else break
+    totals.clear()
+    totals.grow_to(stretch[lowest - 1].size + 1, digit_of(0))
+  }
+
+  big.Nat.from_bytes(bytes.reversed())
 }
 
-fn total_in(totals: [big.Nat], span: Span) -> big.Nat {
-  totals[span.end].checked_sub(totals[span.start]) else panic("running totals never decrease")
+fn digit_of(lowest: Limb) -> Digit {
+  var digit: Digit = [0; digit_limbs]
+  digit[0] = lowest
+  digit
+}
+
+// Sets one digit of the running total `after` this term, from the one `before` it.
+inline fn Term.add(edit self, below: [Digit], before: Digit, edit after: Digit) {
+  high = below[@span.end]
+  low = below[@span.start]
+  var carry: Carry = @carry
+  for i in 0..digit_limbs {
+    sum = before[i] + high[i] - low[i] + carry
+    after[i] = sum & ((1 << limb_bits) - 1)
+    carry = sum >> limb_bits
+  }
+
+  @carry = carry
 }
 
 // Multiplies by halves, so that few of the products are large.

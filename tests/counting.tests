@@ -83,6 +83,16 @@ test "large counts match the model" {
   expect spread != 5 or count.bit_length() > 64
 }
 
+// A digit has 448 bits. Each takes a pass, and those after the first leave out some levels.
+test "counts of several digits match the model" {
+  (sign, direction) = each((1, Direction.rising), (-1, Direction.falling))
+  wide = List.filled_by(20, i => -1 - i)
+  values = (wide + List.filled_by(2100, i => i - 3 * (i % 3))).map(value => sign * value)
+  count = count_longest(values, direction)
+  expect count == model.count_longest(values, direction == :rising)
+  expect count.bit_length() > 2 * 448
+}
+
 test "a reversed sequence with ties has the product of their sizes" {
   values = List.filled_by(3000, i => -(i / 3))
   expect count_longest(values, :falling) == big.Nat.from_u64(3).pow(1000)

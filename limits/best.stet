@@ -1,6 +1,8 @@
 // Finds the best k subsequences of large sequences, under a limit on time, and prints the times.
-import tableau { Direction, Tableau, best_together }
+import random
+import tableau { Direction, Tableau, best_together, longest }
 import tasks
+import ./orders
 
 data WrongAnswer { name: Text }
 data OverLimit { name: Text, direction: Direction, k: Int }
@@ -44,4 +46,25 @@ fn run_long_rows() {
   }
 }
 
-fn main() { run_long_rows() }
+// The limit holds in any order and either direction. The package checks each answer itself.
+fn run_drawn(size: Size, max_rows: Int) {
+  var rng = random.new(1)
+  for order in orders.all() {
+    values = order.draw(edit rng, size)
+    k = 2 + rng.below(9)
+    if longest(values, :falling).positions.size > max_rows { continue }
+    for direction in Direction.all { _ = best_in_time("{order}", values, direction, k) }
+  }
+}
+
+// Arguments set the size of the drawn sequences, and the most rows that one's tableau may have. A
+// taller one is left out, since making it can take many minutes.
+fn main() {
+  match Env.args().map(argument => argument.to_int()) {
+    [] => run_drawn(100_000, 1000)
+    [some(size), some(max_rows)] => run_drawn(size, max_rows)
+    else => panic("the arguments are a size and a number of rows")
+  }
+
+  run_long_rows()
+}

@@ -120,8 +120,11 @@ For a million Ints in any order, `longest` takes under 0.1 s, and `count_longest
 Counting takes under 0.3 s if they're shuffled, sorted or reversed, with or without ties. In other
 orders its time can grow with the size of the sequence times the digits of the count, to about 10 s.
 
-`best_together` takes about 0.1 s at most for 5,000 Ints and any k, and at worst its time grows with
-the square of the size. A pair adds the time of `sequence()`.
+`best_together` makes the sequence's tableau, to check its answer, and the rest of its time grows with
+k times the size. For a million Ints and a k of up to 10, in any order and either direction, that
+rest is about 2 s at most. For 5,000 Ints and any k, the whole call takes about 0.1 s at most.
+
+A pair adds the time of `sequence()` to each of those three.
 
 Transposing a tableau or a pair of a million Ints takes under 0.1 s, whatever the shape.
 

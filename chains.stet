@@ -5,6 +5,8 @@
 // word, which are called *chains* here. Undoing an insertion only swaps neighbors in the word, and
 // the chains can be mended after each swap without losing any length. When all are undone, the word
 // is the sequence itself.
+//
+// No chain ever reaches below the first k rows, so only those are kept.
 part of tableau
 
 // Returns the positions of the best k subsequences, in no particular order.
@@ -16,12 +18,21 @@ fn best_chains<T: Ordered>(values: [T], direction: Direction, k: Int) -> List<Li
   var ranks = List.filled(values.size, 0)
   for rank, at in by_rank { ranks[at] = rank }
 
-  var tableau = Tableau<Int>.new(), landings = List<Cell>()
-  for rank in ranks { landings.push(tableau.bump_down(rank)) }
+  // A rank that's bumped out of the first k rows is set aside, until its insertion is undone.
+  var tableau = Tableau<Int>.new(), landings = List<Cell>(), spilled = List<Int>()
+  for rank in ranks {
+    landing = tableau.bump_down(rank)
+    if landing.row == k { spilled.push(tableau.close_hole(landing).value) }
+    landings.push(landing)
+  }
 
   var rows = take tableau.rows
-  var chains = Chains.of(rows.first_items(k), ranks.size)
+  var chains = Chains.of(rows, ranks.size)
   for _, landing in reverse landings {
+    if landing.row == k {
+      rows.push([spilled.pop() else panic("each spill is undone once")])
+    }
+
     var carried = pop_corner(edit rows, landing.row), column = landing.column
     for row in reverse 0..landing.row {
       column = last_smaller(rows[row], carried, column)
@@ -49,23 +60,27 @@ fn Chains.of(lists: [List<Int>], rank_count: Int) -> Chains {
 }
 
 // Mends the chains as `moved` goes from just after the first of some greater, rising ranks to after
-// the last. That only breaks a link from `moved` to one of them.
+// the last. That only breaks a link from `moved` to one of them, so it goes straight to that one.
+//
+// Each mend links two neighbors in a row, and only undoing a bump ever parts two. So in all there
+// are at most two mends for each bump, however long the rows are.
 fn Chains.move_past(edit self, moved: Int, passed: [Int]) {
-  for i in 1..passed.size {
-    links = @links[moved] else return
-    if links.next != passed[i] { continue }
+  var column = 0
+  while @links[moved] is some(Links { previous, next: some(next) }) {
+    column = last_smaller(passed, next, column)
+    if passed.get(column + 1) != next { return }
 
     // The rank to the left is between the two in size, and before both in the word. It takes over
     // the rest of the chain. `moved` gets the rest of its chain in return, or else drops out.
-    left = passed[i - 1]
+    left = passed[column]
     if @links[left] is some(other) {
       @link(moved, other.next)
     } else {
       @links[left] = replace(edit @links[moved], none)
-      @link(links.previous, left)
+      @link(previous, left)
     }
 
-    @link(left, passed[i])
+    @link(left, next)
   }
 }
 

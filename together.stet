@@ -59,10 +59,21 @@ fn best_positions<T: Ordered + Copy>(values: [T], direction: Direction, k: Int) 
 
   if k == 0 or values.is_empty() { return [] }
   if k == 1 { return [earliest_longest(values, direction)] }
-  var chains = best_chains(values, direction, k)
-  chains.sort_by(chain => (-chain.size, chain[0]))
+  sort_and_check(values, direction, k, best_chains(values, direction, k))
+}
 
-  // Nothing is proved about how the chains are found, so they're checked.
+// Nothing is proved about how the chains are found, so they're checked. In a function of its own,
+// that proof doesn't depend on the code that found them.
+fn sort_and_check<T: Ordered + Copy>(
+  values: [T],
+  direction: Direction,
+  k: Int,
+  take chains: List<List<Int>>,
+) -> List<List<Int>> {
+  require k >= 2, not values.is_empty()
+  claim if all_have_order(values) { are_best(values, direction, k, result) }
+
+  chains.sort_by(chain => (-chain.size, chain[0]))
   tableau = Tableau.of(values) catch _ { panic("the values are known to have an order") }
   if not check_apart(values, direction, chains) { panic("the chains aren't separate subsequences") }
   if not check_cover(tableau.rows, direction, k, chains) { panic("the chains aren't the best k") }

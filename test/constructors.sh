@@ -56,3 +56,26 @@ pub fn Pair.slip_of_shape(take insertion: Tableau<T>) -> Pair<T> {
   Pair { insertion, recording: Tableau.new() }
 }
 END
+
+# These three are sound for Ints, but let a NaN in.
+expect_caught Tableau.single <<'END'
+pub fn Tableau.single(take v: T) -> Tableau<T> { Tableau { rows: [[v]], size: 1 } }
+END
+
+expect_caught Tableau.seed <<'END'
+pub fn Tableau.seed(edit self, take value: T) {
+  if not @rows.is_empty() { return }
+  @rows = [[value]]
+  @size = 1
+}
+END
+
+expect_caught Pair.seed <<'END'
+pub fn Pair.seed(edit self, take value: T) {
+  if @recording.size > 0 { return }
+  self = Pair {
+    insertion: Tableau { rows: [[value]], size: 1 },
+    recording: Tableau { rows: [[1]], size: 1 },
+  }
+}
+END

@@ -1,10 +1,7 @@
 # Notes
 
 ## Open questions about the spec
-- Should a tableau with equal values in one row have a transpose? The ticket asks for the transpose
-  of any tableau, but that of `1 1 / 2` would have the column 1, 1, which breaks rule 1. Rule 1 is
-  kept, so just those tableaux are refused, as is a pair whose insertion tableau is one of them.
-  Their columns could be read by a call that gives plain lists, if that's wanted.
+None.
 
 ## What must always hold
 1. Rows never decrease, columns strictly increase, and no row is longer than the one above it.
@@ -22,8 +19,8 @@
 10. The best k subsequences share no position, and cover exactly as many values as the first k rows
     of the sequence's tableau hold (for falling, its first k columns).
 11. Asking about subsequences changes nothing, and a pair answers as its present sequence would.
-12. The gate rejects any call that could make an invalid tableau or pair, even one that's added later
-    with no claim of its own.
+12. The gate rejects any call that could make an invalid tableau or pair, such as one that holds a
+    NaN, even a call that's added later with no claim of its own, and that nothing uses.
 13. A transpose has, in row c and column r, the very value that was in row r and column c. A pair's
     is made of the transposes of its two tableaux. Asking for one changes nothing.
 14. Transposing a transpose gives back the very tableau or pair that it came from.

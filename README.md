@@ -169,10 +169,10 @@ not just an equal one, as 0.0 is to -0.0.
   its transpose. It refuses a pair just if it refuses its `insertion`. It always finishes, and never
   panics unless memory runs out.
 
-If you add a call to the package, test/constructors.sh proves that it makes only valid tableaux and
-pairs, even if it has no claim of its own. So run `stet test --scripts` as well as `stet prove`. That
-proof is only for Ints, so it would miss a call that lets a NaN in. To cover floats too, make the call
-from `call_everything` in proved.stet.
+If you add a call to the package, make it from `call_everything` in proved.stet. test/constructors.sh
+fails until you do, and then proves that it makes only valid tableaux and pairs of Ints and of floats,
+even if it has no claim of its own. So run `stet test --scripts` as well as `stet prove`. A call that
+takes a function is proved for the one that you give it there, so give it one that could return a NaN.
 
 rules.stet defines the claims' terms, and proved.stet has the laws about several calls and most of
 those about panics.

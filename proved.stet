@@ -118,11 +118,15 @@ pub fn safe_sequence<T: Ordered + Copy>(pair: Pair<T>) {
 }
 
 // Generic code is only proved for the types that it's called with, so these call all of it.
+// test/constructors.sh fails if one of the package's calls isn't made for floats.
 pub fn for_ints(values: [Int], cell: Cell) { call_everything(values, cell) }
 pub fn for_floats(values: [F64], cell: Cell) { call_everything(values, cell) }
 pub fn for_texts(values: [Text], cell: Cell) { call_everything(values, cell) }
 pub fn for_tuples(values: [(Text, List<F64>)], cell: Cell) { call_everything(values, cell) }
 pub fn for_records(values: [Reading], cell: Cell) { call_everything(values, cell) }
+
+// Not all of those types can be printed.
+pub fn print_floats(floats: Tableau<F64>) -> Text { "{floats}" }
 
 pub data Reading is Ordered { level: F64, sensor: Text, count: Int }
 
@@ -147,6 +151,7 @@ fn call_everything<T: Ordered + Copy + Owned>(values: [T], cell: Cell) {
     _ = longest(values, direction)
     _ = pair.longest(direction)
     _ = count_longest(values, direction)
+    _ = pair.count_longest(direction)
     _ = best_together(values, direction, 2)
     _ = pair.best_together(direction, 2)
   }

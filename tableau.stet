@@ -10,7 +10,8 @@ pub module
 // each constructor claims `is_valid`, and each edit keeps it. test/importer.sh checks this.
 //
 // `stet prove` can't see a constructor that leaves its claim out. test/constructors.sh does, by
-// proving a copy of the package in which `is_valid` is a claim on the types.
+// proving a copy of the package in which `is_valid` is a claim on the types. It fails for a new
+// call until proved.stet makes it for floats, since the proof has to cover a NaN.
 
 import big
 

@@ -72,8 +72,8 @@ prove_strictly() {
   while IFS=: read -r file line mark; do
     verdict=$(grep "^$file:$line: proved" verdicts.txt) || verdict='instances: none'
 
-    # A function that isn't generic has no instances.
-    if echo "$verdict" | grep 'instances:' | grep -Eqv '<F64(, F64)*>'; then
+    # A function that isn't generic has no instances. A size or a failure needn't be a float.
+    if echo "$verdict" | grep 'instances:' | grep -Eqv '<F64(, (F64|Never|[0-9]+))*>'; then
       echo "$file: \`${mark##* }\` isn't proved for floats. Call it from call_everything."
       status=4
     fi
@@ -90,7 +90,7 @@ expect() {
   copy_strictly "$(cat)" "${3-}"
   ended=0
   prove_strictly > report.txt 2>&1 || ended=$?
-  if [ "$ended" != "$1" ] || { [ "$1" != 0 ] && ! grep -qF "\`$2\`" report.txt; }; then
+  if [ "$ended" != "$1" ] || { [ "$1" != 0 ] && ! grep -q "\`$2[\`<]" report.txt; }; then
     cat report.txt
     echo "with $2, the proof ended with $ended and not $1, or blamed something else"
     exit 1
@@ -180,7 +180,7 @@ END
 
 # A sound call gets through, once it's listed.
 expect $proved Tableau.sound_single '_ = Tableau<T>.sound_single(values[0])' <<'END'
-pub fn Tableau.sound_single(take v: T) -> Tableau<T> {
+pub fn Tableau.sound_single(take v: T) -> Tableau<T> fails UnorderedValue {
   if not has_order(v) { fail UnorderedValue {} }
   Tableau { rows: [[v]], size: 1 }
 }

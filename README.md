@@ -114,7 +114,8 @@ fine, so `[[1, 2], [2]]` has a transpose, and so does any tableau of distinct va
 An insertion or its reverse makes at most one binary search in each row, and a slide takes a step
 for each row and column that it crosses. A million shuffled Ints go into a pair, or come out, in
 7 to 9 seconds. The worst case is a falling sequence, whose time grows with the square of its size:
-20,000 values take about half a second.
+20,000 values take about half a second. Sliding along a long row is slow in the same way: emptying a
+row of 100,000 from its left end takes 24 to 34 seconds, depending on the machine.
 
 For a million Ints in any order, `longest` takes under 0.1 s, and `count_longest` takes under 500 MB.
 Counting takes under 0.3 s if they're shuffled, sorted or reversed, with or without ties. In other
@@ -122,7 +123,7 @@ orders its time can grow with the size of the sequence times the digits of the c
 
 `best_together` makes the sequence's tableau, to check its answer, and the rest of its time grows with
 k times the size. For a million Ints and a k of up to 10, in any order and either direction, that
-rest is about 2 s at most. For 5,000 Ints and any k, the whole call takes about 0.1 s at most.
+rest is under 3 s. For 5,000 Ints and any k, the whole call takes about 0.1 s at most.
 
 A pair adds the time of `sequence()` to each of those three.
 
@@ -173,6 +174,7 @@ If you add a call to the package, make it from `call_everything` in proved.stet.
 fails until you do, and then proves that it makes only valid tableaux and pairs of Ints and of floats,
 even if it has no claim of its own. So run `stet test --scripts` as well as `stet prove`. A call that
 takes a function is proved for the one that you give it there, so give it one that could return a NaN.
+A new call also needs its place in the table at the end of this page, which test/advice.sh checks.
 
 rules.stet defines the claims' terms, and proved.stet has the laws about several calls and most of
 those about panics.
@@ -192,6 +194,7 @@ columns) of the sequence's tableau, and they cover just as many values as those 
   with a plain model on other tuples and records.
 - Which `Flaw` is reported, the cell in a `NotACorner` or a `RepeatInRow`, `==` and printing.
 - That a program which imports the package can be released (test/importer.sh).
+- The memory that a count takes, and the time that the best k take, in many orders (limits/).
 
 ## If your program has claims
 If they don't rely on this package's claims, your release proves nothing about it, whatever your
@@ -204,7 +207,57 @@ of value, which takes some seconds. That's tested to pass for Ints, and for a tu
 of texts and a list of lists of Ints. It's known to fail for `[F64; 3]`, `List<(F64, F64)>`,
 `List<List<F64>>` and `Frozen<Text>`, and may for others like them.
 
-Most of the proofs about panics are in proved.stet, which you can't import. So under `must not panic`,
-a plain call of `insert`, `reverse_insert`, `slide_out`, `transposed` or `sequence` can stop your
-release. Wrap the call in a function of your own, as proved.stet's `safe_slide_out` does, or use
-`must only panic explicitly`.
+## Under `must not panic`
+Some calls release as they are. Most others need a *wrapper*: a function of your own that makes the
+call, says `claim never panics`, and has the condition below as its `proved require`. Here `numbers`
+is the tableau, and `pair` the pair.
+
+| Calls | The wrapper's condition |
+|-|-|
+| `Tableau.new`, `Tableau.of`, `Pair.new`, `Pair.of`, `Pair.from_tableaux`, and `longest` of a plain sequence | No wrapper is needed. |
+| `Tableau.get`, `Tableau.row_size`, `Tableau.shape`, `Tableau.corners`, `Tableau.is_corner`, the fields, `==` and printing | No wrapper is needed. |
+| `Tableau.from_rows` | `cell_count(rows) <= 1 << 56` |
+| `Tableau.insert` | `numbers.size < 1 << 56` |
+| `Tableau.reverse_insert`, `Tableau.slide_out`, `Tableau.transposed` | `numbers.is_valid()` |
+| `Pair.push` | `pair.is_valid(), pair.insertion.size < 1 << 56` |
+| `Pair.pop`, `Pair.sequence`, `Pair.transposed`, `Pair.longest` | `pair.is_valid()` |
+| `count_longest`, `best_together`, `Pair.count_longest`, `Pair.best_together` | It can't be released. |
+
+A wrapper's caller has to prove its condition. Test a size with an `if`. Validity comes from the
+constructor, so have each wrapper that makes or edits a tableau or a pair claim `is_valid()` in turn.
+`cell_count` is the number of values in the rows. You import it from this package, and it's only for
+claims.
+
+```stet
+must not panic
+
+import local/tableau { Cell, Removal, Tableau }
+
+fn insert(edit numbers: Tableau<Int>, value: Int) -> ignorable Cell {
+  proved require numbers.size < 1 << 56
+  claim never panics
+  claim if (old numbers).is_valid() { numbers.is_valid() }
+
+  numbers.insert(value)
+}
+
+fn slide_out(edit numbers: Tableau<Int>, cell: Cell) -> Removal<Int>? {
+  proved require numbers.is_valid()
+  claim never panics
+  claim numbers.is_valid()
+
+  numbers.slide_out(cell)
+}
+
+fn main() {
+  var numbers = Tableau.of([2, 1, 3])
+  if numbers.size < 1 << 56 { insert(edit numbers, 2) }
+  _ = slide_out(edit numbers, Cell { row: 0, column: 0 })
+  Console.print("{numbers.rows}")                        // [[2, 2], [3]]
+}
+```
+
+Such a release relies on the package's claims, so the limits on types in the section above apply. If
+you need to count, or to find the best k, write `must only panic explicitly` instead. That releases
+every call as it is. test/advice.sh tests this advice for Ints and floats, and test/refusals.sh and
+slow/refusals.sh test what's refused.

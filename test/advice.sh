@@ -25,13 +25,11 @@ expect_advice 'No wrapper is needed.' Tableau.new Tableau.of Tableau.get Tableau
 expect_advice "It can't be released." count_longest best_together Pair.count_longest \
   Pair.best_together
 
-# The first of those are made plainly here. Each other call has a wrapper, with the table's condition.
+# This makes each call that can be released, plainly or in a wrapper with the table's condition.
 cat > src/main.stet <<END
 must not panic
 
 import local/tableau { Cell, Direction, Pair, Removal, Subsequence, Tableau, cell_count, longest }
-
-const max_values = 1 << 56
 
 fn from_rows<T: Ordered>(take rows: List<List<T>>) -> Tableau<T> {
   proved require $(advice Tableau.from_rows)
@@ -120,8 +118,8 @@ fn call_all<T: Ordered + Copy + Owned + Shown>(values: [T], cell: Cell) {
   Console.print("{numbers}")
 
   for value in values {
-    if numbers.size < max_values { _ = reverse_insert(edit numbers, insert(edit numbers, value)) }
-    if pair.insertion.size < max_values { _ = push(edit pair, value) }
+    if numbers.size < 1 << 56 { _ = reverse_insert(edit numbers, insert(edit numbers, value)) }
+    if pair.insertion.size < 1 << 56 { _ = push(edit pair, value) }
     _ = pop(edit pair)
   }
 
@@ -146,7 +144,7 @@ sort asked.txt | diff calls.txt - || { echo "those calls need advice, and a test
 stet release
 out/main
 
-# The example.
+# README.md's own example.
 sed -n '/^must not panic$/,/^```$/p' "$package/README.md" | sed '$d' > src/main.stet
 [ -s src/main.stet ] || { echo "README.md has no example with \`must not panic\`"; exit 1; }
 stet release

@@ -13,7 +13,7 @@ None.
 6. A call that's refused changes nothing.
 7. A slide is jeu de taquin, and `corners()` lists just the cells that reverse removal accepts.
 8. A program that imports the package can be released, whatever its type of value, unless its own
-   claims rely on the package's. README.md says more about those.
+   claims, or its `must not panic`, rely on the package's claims. README.md says what those take.
 9. Every subsequence that's given is really in the sequence, with the very values at its positions,
    and rises or falls as asked. Equal values rise, and never fall.
 10. The best k subsequences share no position, and cover exactly as many values as the first k rows
@@ -24,6 +24,9 @@ None.
 13. A transpose has, in row c and column r, the very value that was in row r and column c. A pair's
     is made of the transposes of its two tableaux. Asking for one changes nothing.
 14. Transposing a transpose gives back the very tableau or pair that it came from.
+15. Counting a million numbers takes under 500 MB, in any order and either direction, and is exact.
+16. The best k take about ten seconds at most for 5,000 numbers and any k. For a million and a k of
+    up to 10, in any order and either direction, they take that long at most beyond their tableau.
 
 ## Other rules that a user would notice
 - A hole slides right and down, until it leaves at a corner.

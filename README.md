@@ -117,13 +117,13 @@ for each row and column that it crosses. A million shuffled Ints go into a pair,
 20,000 values take about half a second. Sliding along a long row is slow in the same way: emptying a
 row of 100,000 from its left end takes 24 to 34 seconds, depending on the machine.
 
-For a million Ints in any order, `longest` takes under 0.1 s, and `count_longest` takes under 500 MB.
-Counting takes under 0.3 s if they're shuffled, sorted or reversed, with or without ties. In other
-orders its time can grow with the size of the sequence times the digits of the count, to about 10 s.
+For a million Ints in any order, `longest` takes under 0.1 s, and counting needs under 500 MB. A
+count takes under 0.3 s if they're shuffled, sorted or reversed, with or without ties. In other
+orders its time can grow with the size of the sequence times its own digits, to about 10 s.
 
-`best_together` makes the sequence's tableau, to check its answer, and the rest of its time grows with
-k times the size. For a million Ints and a k of up to 10, in any order and either direction, that
-rest is under 3 s. For 5,000 Ints and any k, the whole call takes about 0.1 s at most.
+`best_together` makes the sequence's tableau, to check its answer, and the rest of its time grows
+with k times the size. For a million Ints and a k of up to 10, in any order and either direction,
+that rest is under 3 s. For 5,000 Ints and any k, the whole call takes about 0.1 s at most.
 
 A pair adds the time of `sequence()` to each of those three.
 
@@ -170,11 +170,12 @@ not just an equal one, as 0.0 is to -0.0.
   its transpose. It refuses a pair just if it refuses its `insertion`. It always finishes, and never
   panics unless memory runs out.
 
-If you add a call to the package, make it from `call_everything` in proved.stet. test/constructors.sh
-fails until you do, and then proves that it makes only valid tableaux and pairs of Ints and of floats,
-even if it has no claim of its own. So run `stet test --scripts` as well as `stet prove`. A call that
-takes a function is proved for the one that you give it there, so give it one that could return a NaN.
-A new call also needs its place in the table at the end of this page, which test/advice.sh checks.
+If you add a call to the package, make it from `call_everything` in proved.stet.
+test/constructors.sh fails until you do, and then proves that it makes only valid tableaux and pairs
+of Ints and of floats, even if it has no claim of its own. So run `stet test --scripts` as well as
+`stet prove`. A call that takes a function is proved for the one that you give it there, so give it
+one that could return a NaN. A new call also needs its place in the table at the end of this page,
+which test/advice.sh checks.
 
 rules.stet defines the claims' terms, and proved.stet has the laws about several calls and most of
 those about panics.
@@ -224,9 +225,9 @@ is the tableau, and `pair` the pair.
 | `count_longest`, `best_together`, `Pair.count_longest`, `Pair.best_together` | It can't be released. |
 
 A wrapper's caller has to prove its condition. Test a size with an `if`. Validity comes from the
-constructor, so have each wrapper that makes or edits a tableau or a pair claim `is_valid()` in turn.
-`cell_count` is the number of values in the rows. You import it from this package, and it's only for
-claims.
+constructor, so have each wrapper that makes or edits a tableau or a pair claim `is_valid()` in
+turn. `cell_count` is the number of values in the rows. You import it from this package, and it's
+only for claims.
 
 ```stet
 must not panic

@@ -54,6 +54,14 @@ test "of several flaws, the first in reading order is reported" {
   })
 }
 
+test "of two flaws in one cell, the one in its value or its row is reported" {
+  expect Tableau<Int>.from_rows([[1], [3, 2]]) fails :less_than_left(Cell { row: 1, column: 1 })
+  expect Tableau<F64>.from_rows([[1.0], [2.0, 0.0 / 0.0]]) fails :unordered_value(Cell {
+    row: 1,
+    column: 1,
+  })
+}
+
 test "a flaw says what's wrong, and where" {
   cell = at(1, 2)
   expect "{Flaw.empty_row(3)}" == "row 3 is empty"
@@ -65,6 +73,7 @@ test "a flaw says what's wrong, and where" {
 
 test "a tableau prints with its columns lined up" {
   expect "{Tableau<Int>.from_rows([[1, 2, 10], [3, 11]])}" == " 1  2 10\n 3 11"
+  expect "{Tableau<Int>.from_rows([[-10, -1, 5], [3]])}" == "-10  -1   5\n  3"
   expect "{Tableau<Text>.from_rows([["a", "né"], ["é"]])}" == " a né\n é"
 }
 

@@ -93,6 +93,22 @@ test "counts of several digits match the model" {
   expect count.bit_length() > 2 * 448
 }
 
+test "a wobble that's followed by a higher one has the square of its count" {
+  wobble = List.filled_by(1200, i => -1 - i) + List.filled_by(1200, i => i - 3 * (i % 3))
+  count = count_longest(wobble, :rising)
+  digits = count.decimal()
+  expect digits.size == 171 and digits.starts_with("2173854234") and digits.ends_with("3272986300")
+
+  both = wobble + wobble.map(value => value + 10_000)
+  square = count_longest(both, :rising)
+  expect longest(both, :rising).values.size == 802
+  expect square == count.mul(count) and Pair.of(both).count_longest(:rising) == square
+
+  doubled = square.decimal()
+  expect doubled.size == 341 and doubled.starts_with("4725642233")
+  expect doubled.ends_with("9987690000")
+}
+
 test "a reversed sequence with ties has the product of their sizes" {
   values = List.filled_by(3000, i => -(i / 3))
   expect count_longest(values, :falling) == big.Nat.from_u64(3).pow(1000)

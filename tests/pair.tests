@@ -41,6 +41,18 @@ test "values that are equal but can be told apart come back in their places" {
   expect Pair.of(values).sequence().map(x => x.bits()) == values.map(x => x.bits())
 }
 
+test "infinities and zeros have a pair like any other values" {
+  far = F64.infinity()
+  values: List<F64> = [far, -far, 0.0, far, -0.0]
+  pair = Pair.of(values)
+  expect pair.insertion.rows == [[-far, 0.0, -0.0], [far, far]]
+  expect pair.insertion.rows[0][1..].map(x => x.bits()) == [0, 1 << 63]
+  expect pair.recording.rows == [[1, 3, 4], [2, 5]]
+  expect pair.sequence().map(x => x.bits()) == values.map(x => x.bits())
+  expect pair.longest(:rising).positions == [1, 2, 3] and pair.count_longest(:rising).to_u64() == 2
+  expect pair.longest(:falling).positions == [0, 1] and pair.count_longest(:falling).to_u64() == 4
+}
+
 type Step = push(Small) | pop
 
 test "a pair behaves like a list" (steps: List<Step>) {
@@ -86,6 +98,10 @@ test "swapping a permutation's two tableaux inverts it" {
 test "tableaux of different shapes aren't a pair" {
   recording = each(Tableau.of([2, 1]), Tableau.of([1]), Tableau.of([1, 2, 3]), Tableau<Int>.new())
   expect Pair.from_tableaux(Tableau.of([5, 6]), recording) fails :different_shapes
+}
+
+test "different shapes are reported before wrong numbers" {
+  expect Pair.from_tableaux(Tableau.of([5, 6]), Tableau.of([9, 7])) fails :different_shapes
 }
 
 test "a recording has to hold each number from 1 to its size once" {

@@ -26,6 +26,13 @@ test "the best two needn't include the longest" {
   expect covered(best(values, :falling, 2)) == 5 and covered(best(values, :falling, 3)) == 7
 }
 
+// Other choices would be as good. This notices a change in which one is made.
+test "of several best twos, the same one is always given" {
+  values = [0, 1, 2, 0, 1, 2, 0, 1, 2]
+  expect best(values, :rising, 2) == [[0, 3, 6, 7, 8], [1, 4, 5]]
+  expect best(values, :falling, 2) == [[2, 4, 6], [5, 7]]
+}
+
 test "a large k gives one for each row or column" {
   found = best([2, 4, 7, 9, 5, 1, 3, 6, 8], :rising, each(9, Int.max_value()))
   expect found.size == 3 and covered(found) == 9

@@ -68,6 +68,13 @@ test "a tableau with equal values in a row is refused, with the first repeat" {
     == "the value at row 1, column 2 equals the one to its left, so they can't share a column"
 }
 
+test "a tableau has a transpose once its repeat is slid out" {
+  var numbers = Tableau<Int>.from_rows([[1, 1, 3], [2, 4]])
+  expect numbers.transposed() fails RepeatInRow { cell: Cell { row: 0, column: 1 } }
+  expect numbers.slide_out(at(0, 1)) == Removal { value: 1, vacated: at(0, 2) }
+  expect numbers.rows == [[1, 3], [2, 4]] and numbers.transposed().rows == [[1, 2], [3, 4]]
+}
+
 test "equal values in different rows are no obstacle" {
   staircase = Tableau<Int>.from_rows([[1, 2, 4], [2, 3], [3]])
   expect staircase.transposed().rows == [[1, 2, 3], [2, 3], [4]]

@@ -1,8 +1,8 @@
-// The number of longest subsequences, as the package's users see it.
+// The number of longest subsequences.
 import big
 import random
 import tableau { Direction, Pair, Tableau, UnorderedValue, count_longest, longest }
-import ../model { Small }
+import ./model { Small }
 
 type Short = List<Small> where it.size <= 12
 

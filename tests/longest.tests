@@ -1,6 +1,6 @@
-// The longest subsequence, as the package's users see it.
+// The longest subsequence.
 import tableau { Direction, Pair, Subsequence, Tableau, UnorderedValue, longest }
-import ../model { Small }
+import ./model { Small }
 
 type Short = List<Small> where it.size <= 12
 

@@ -1,7 +1,7 @@
-// These tests see only what the package's users do.
+// A sequence's pair of tableaux, and the way back.
 import random
 import tableau { Cell, Pair, Tableau, UnorderedValue }
-import ../model { Small }
+import ./model { Small }
 
 test "the recording tableau says where each insertion ended" {
   pair = Pair.of([3, 1, 4, 1, 5, 9, 2, 6])

@@ -1,7 +1,7 @@
-// The best k subsequences, as the package's users see them.
+// The best k subsequences.
 import random
 import tableau { Direction, NegativeK, Pair, Tableau, UnorderedValue, best_together, longest }
-import ../model { Small }
+import ./model { Small }
 
 type Short = List<Small> where it.size <= 8
 type Medium = List<u8> where it.size <= 60

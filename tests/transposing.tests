@@ -1,6 +1,6 @@
-// Transposes, as the package's users see them.
+// Transposes.
 import tableau { Cell, Pair, Removal, RepeatInRow, Tableau }
-import ../model
+import ./model
 
 fn at(row: Int, column: Int) -> Cell { Cell { row, column } }
 

@@ -5,7 +5,7 @@
 // the ranks, and still has to put each value where the model puts its key.
 import random
 import tableau { Cell, Pair, Removal, Tableau }
-import ../model { Small }
+import ./model { Small }
 
 const serial_bits = 10
 

@@ -1,4 +1,6 @@
+// Making, reading and editing a tableau.
 import random
+import tableau { Cell, Flaw, NotACorner, Removal, Tableau, UnorderedValue }
 import ./model { Small }
 
 fn at(row: Int, column: Int) -> Cell { Cell { row, column } }

@@ -1,10 +1,8 @@
 // The number of longest subsequences.
 import big
-import random
-import tableau { Direction, Pair, Tableau, UnorderedValue, count_longest, longest }
-import ./model { Small }
-
-type Short = List<Small> where it.size <= 12
+import tableau { Direction, Pair, UnorderedValue, count_longest, longest }
+import ./helpers { Short, joined_pair, random_values }
+import ./model
 
 // Returns the counts for rising and for falling.
 fn counts<T: Ordered + Copy>(values: [T]) -> Text {
@@ -47,11 +45,7 @@ test "a sequence with a NaN has no count" {
 }
 
 test "a pair's count follows its edits" {
-  var pair = Pair.from_tableaux(
-    Tableau<Int>.from_rows([[1, 2], [3, 4]]),
-    Tableau<Int>.from_rows([[1, 3], [2, 4]]),
-  )
-
+  var pair = joined_pair()
   expect pair.count_longest(:rising).to_u64() == 3
   _ = pair.pop()
   expect pair.count_longest(:rising).to_u64() == 2
@@ -74,10 +68,10 @@ test "the count is right for every short sequence" {
 
 // Values that stray a little from a slope have huge counts, and levels of every kind.
 test "large counts match the model" {
-  var rng = random.new(3)
   spread = each(3, 5, 12, 1000)
   (slope, direction) = each((1, Direction.rising), (-1, Direction.falling))
-  values = List.filled_by(500, i => slope * i + rng.below(spread))
+  strays = random_values(500, spread, seed: 3)
+  values = List.filled_by(strays.size, i => slope * i + strays[i])
   count = count_longest(values, direction)
   expect count == model.count_longest(values, direction == :rising)
   expect spread != 5 or count.bit_length() > 64

@@ -1,8 +1,7 @@
 // The longest subsequence.
 import tableau { Direction, Pair, Subsequence, Tableau, UnorderedValue, longest }
-import ./model { Small }
-
-type Short = List<Small> where it.size <= 12
+import ./helpers { Short, joined_pair }
+import ./model
 
 test "the longest comes with its positions and its values" {
   expect longest([4, 1, 5, 3, 2], :rising) == Subsequence { positions: [0, 2], values: [4, 5] }
@@ -53,11 +52,7 @@ test "of 2^100 longest, the earliest is given" {
 }
 
 test "a pair's longest follows its edits" {
-  var pair = Pair.from_tableaux(
-    Tableau<Int>.from_rows([[1, 2], [3, 4]]),
-    Tableau<Int>.from_rows([[1, 3], [2, 4]]),
-  )
-
+  var pair = joined_pair()
   expect pair.longest(:rising).positions == [0, 2]
   _ = pair.pop()
   pair.push(5)

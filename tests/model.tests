@@ -2,9 +2,6 @@
 // nothing of the package's.
 import big
 
-// With so few values, generated sequences are full of ties.
-pub type Small = Int where 0 <= it <= 5
-
 pub fn is_tableau(rows: [List<Int>]) -> Bool {
   for r, row in rows {
     if row.is_empty() or not row.is_sorted() { return false }

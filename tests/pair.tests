@@ -1,7 +1,7 @@
 // A sequence's pair of tableaux, and the way back.
-import random
-import tableau { Cell, Pair, Tableau, UnorderedValue }
-import ./model { Small }
+import tableau { Pair, Tableau, UnorderedValue }
+import ./helpers { Small, at, random_values }
+import ./model
 
 test "the recording tableau says where each insertion ended" {
   pair = Pair.of([3, 1, 4, 1, 5, 9, 2, 6])
@@ -31,9 +31,7 @@ test "the two tableaux give back every short sequence" {
 }
 
 test "the two tableaux give back a long sequence" {
-  var rng = random.new(2)
-  limit = each(2, 10, 2000)
-  expect_round_trip(List.filled_by(2000, _ => rng.below(limit)))
+  expect_round_trip(random_values(2000, each(2, 10, 2000), seed: 2))
 }
 
 test "values that are equal but can be told apart come back in their places" {
@@ -115,5 +113,5 @@ expect "{tableau.Mismatch.not_standard}".starts_with("the recording tableau does
 test "a refused value isn't recorded" {
   var pair = Pair.of([2.5, 1.5])
   expect pair.push(0.0 / 0.0) fails UnorderedValue {}
-  expect pair == Pair.of([2.5, 1.5]) and pair.push(3.5) == Cell { row: 0, column: 1 }
+  expect pair == Pair.of([2.5, 1.5]) and pair.push(3.5) == at(0, 1)
 }

@@ -1,9 +1,7 @@
 // Making, reading and editing a tableau.
-import random
 import tableau { Cell, Flaw, NotACorner, Removal, Tableau, UnorderedValue }
-import ./model { Small }
-
-fn at(row: Int, column: Int) -> Cell { Cell { row, column } }
+import ./helpers { Small, at, random_values }
+import ./model
 
 fn sample() -> Tableau<Int> {
   Tableau.from_rows([[1, 2, 2, 3], [2, 3, 5, 5], [4, 4, 6], [5, 6]])
@@ -137,13 +135,8 @@ test "insertion follows the rules for every short sequence" {
   for values in model.all_sequences(each(0..=6), 4) { expect_inserts_match_the_model(values) }
 }
 
-fn random_values(size: Size, limit: Int) -> List<Int> {
-  var rng = random.new(1)
-  List.filled_by(size, _ => rng.below(limit))
-}
-
 test "insertion follows the rules in long rows" {
-  expect_inserts_match_the_model(random_values(1000, each(2, 10, 1000)))
+  expect_inserts_match_the_model(random_values(1000, each(2, 10, 1000), seed: 1))
 }
 
 data Version is Ordered { major: Int, minor: Int }
@@ -196,7 +189,7 @@ test "insertion undoes a reverse insertion from any corner" {
 }
 
 test "reverse insertion follows the rules in long rows" {
-  expect_every_corner_reverses(random_values(1000, each(2, 10, 1000)))
+  expect_every_corner_reverses(random_values(1000, each(2, 10, 1000), seed: 1))
 }
 
 test "reverse insertion refuses any cell but a corner, and changes nothing" {

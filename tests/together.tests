@@ -1,9 +1,10 @@
 // The best k subsequences.
-import random
 import tableau { Direction, NegativeK, Pair, Tableau, UnorderedValue, best_together, longest }
-import ./model { Small }
+import ./helpers { Small, joined_pair, random_values }
+import ./model
 
-type Short = List<Small> where it.size <= 8
+// The model can try every choice of k subsequences from one of these.
+type Tiny = List<Small> where it.size <= 8
 type Medium = List<u8> where it.size <= 60
 
 // Returns the positions of the best k, which a pair has to agree with.
@@ -59,11 +60,7 @@ test "the best have the very values at their positions" {
 }
 
 test "a joined pair has a best two" {
-  pair = Pair.from_tableaux(
-    Tableau<Int>.from_rows([[1, 2], [3, 4]]),
-    Tableau<Int>.from_rows([[1, 3], [2, 4]]),
-  )
-
+  pair = joined_pair()
   expect pair.best_together(:rising, 2).map(each => each.positions) == [[0, 2], [1, 3]]
 }
 
@@ -96,14 +93,13 @@ fn expect_best(values: [Int], direction: Direction, k: Int) -> ignorable Int {
 
   var rows = List<List<Int>>()
   for value in values { _ = model.insert(edit rows, value) }
-  columns = List.filled_by(rows.first()?.size else 0, c => rows.filter_map(row => row.get(c)))
-  lines = (if direction == :rising { rows } else { columns }).first_items(k)
+  lines = (if direction == :rising { rows } else { model.columns(rows) }).first_items(k)
   expect found.size == lines.size and covered(found) == covered(lines)
   covered(found)
 }
 
-test "no other k cover more" (short: Short) {
-  values = short.map(value => Int(value))
+test "no other k cover more" (tiny: Tiny) {
+  values = tiny.map(value => Int(value))
   direction = each(Direction.all)
   for k in 0..=4 {
     expect expect_best(values, direction, k) == model.most_covered(values, direction == :rising, k)
@@ -122,8 +118,6 @@ test "the best are right for any sequence" (values: Medium, k: u8) {
 }
 
 test "the best are right for a long sequence" {
-  var rng = random.new(4)
-  limit = each(3, 20, 400)
-  values = List.filled_by(400, _ => rng.below(limit))
+  values = random_values(400, each(3, 20, 400), seed: 4)
   expect_best(values, each(Direction.all), each(2, 3, 7, 15, 30, 400))
 }

@@ -1,8 +1,7 @@
 // Transposes.
 import tableau { Cell, Pair, Removal, RepeatInRow, Tableau }
+import ./helpers { at }
 import ./model
-
-fn at(row: Int, column: Int) -> Cell { Cell { row, column } }
 
 fn sample() -> Tableau<Int> { Tableau.from_rows([[1, 2, 4, 7], [3, 5], [6]]) }
 

@@ -3,9 +3,9 @@
 // The model never sees a tie. Each value goes into it as a key, made of its rank and then a serial
 // number, so of two values with one rank the later is the greater. The package only gets to compare
 // the ranks, and still has to put each value where the model puts its key.
-import random
-import tableau { Cell, Pair, Removal, Tableau }
-import ./model { Small }
+import tableau { Pair, Tableau }
+import ./helpers { Small, at, random_values }
+import ./model
 
 const serial_bits = 10
 
@@ -52,7 +52,7 @@ fn expect_edits_match_the_model<T: Ordered + Copy + Owned + Shown>(
       :insert(rank) => {
         key = key_of(rank, serial)
         (row, column) = model.insert(edit rows, key)
-        expect tableau.insert(value_of(key)) == Cell { row, column }
+        expect tableau.insert(value_of(key)) == at(row, column)
       }
       :reverse_insert(pick) => if rows.size > 0 {
         corners = tableau.corners()
@@ -65,9 +65,9 @@ fn expect_edits_match_the_model<T: Ordered + Copy + Owned + Shown>(
         column = Int(column_pick) % rows[row].size
         key = rows[row][column]
         vacated = model.slide_out(edit rows, row, column)
-        removal = tableau.slide_out(Cell { row, column }) else panic("the cell has a value")
+        removal = tableau.slide_out(at(row, column)) else panic("the cell has a value")
         expect "{removal.value}" == "{value_of(key)}"
-        expect removal.vacated == Cell { row: vacated.0, column: vacated.1 }
+        expect removal.vacated == at(vacated.0, vacated.1)
       }
     }
 
@@ -80,15 +80,15 @@ fn expect_edits_match_the_model<T: Ordered + Copy + Owned + Shown>(
 
 test "a slide takes the zero that was named, and moves the lower zero in a tie" {
   var zeros = Tableau<F64>.from_rows([[-1.0, 0.0, -0.0], [-0.0]])
-  _ = zeros.slide_out(Cell { row: 0, column: 0 })
+  _ = zeros.slide_out(at(0, 0))
   expect zeros.rows == [[0.0, 0.0, 0.0]] and signs(zeros.rows[0]) == "-+-"
-  expect zeros.slide_out(Cell { row: 0, column: 1 })?.value.bits() == 0
+  expect zeros.slide_out(at(0, 1))?.value.bits() == 0
   expect zeros.rows == [[0.0, 0.0]] and signs(zeros.rows[0]) == "--"
 }
 
 test "a reverse insertion returns the rightmost zero" {
   var zeros = Tableau<F64>.from_rows([[-0.0, -0.0, 0.0, 1.0], [1.0]])
-  expect zeros.reverse_insert(Cell { row: 1, column: 0 }).bits() == 0
+  expect zeros.reverse_insert(at(1, 0)).bits() == 0
   expect zeros.rows == [[0.0, 0.0, 1.0, 1.0]] and signs(zeros.rows[0]) == "--++"
 }
 
@@ -115,8 +115,7 @@ test "equal values keep their identity through every removal from every small ta
 }
 
 fn random_ranks(size: Size, limit: Int) -> List<Small> {
-  var rng = random.new(3)
-  List.filled_by(size, _ => Small(rng.below(limit)))
+  random_values(size, limit, seed: 3).map(rank => Small(rank))
 }
 
 // These runs of equal values are long enough to reach the binary searches.

@@ -1,4 +1,4 @@
-// Making, reading and editing a tableau.
+// Making and reading a tableau, and each kind of edit by itself.
 import tableau { Cell, Flaw, NotACorner, Removal, Tableau, UnorderedValue }
 import ./helpers { Small, at, random_values }
 import ./model
@@ -220,24 +220,20 @@ test "a slide from outside the tableau changes nothing" {
   expect tableau.slide_out(cell) is none and tableau == sample()
 }
 
-fn expect_slide_matches_the_model(edit tableau: Tableau<Int>, cell: Cell) {
-  before = copy tableau.rows
-  var rows = copy before
-  value = before[cell.row][cell.column]
+fn expect_slide_matches_the_model(whole: Tableau<Int>, cell: Cell) {
+  var tableau = copy whole, rows = copy whole.rows
+  value = rows[cell.row][cell.column]
   (row, column) = model.slide_out(edit rows, cell.row, cell.column)
   expect tableau.slide_out(cell) == Removal { value, vacated: at(row, column) }
   expect tableau.rows == rows and model.is_tableau(rows)
-  expect model.contents(rows + [[value]]) == model.contents(before)
+  expect model.contents(rows + [[value]]) == model.contents(whole.rows)
 }
 
 test "a slide follows the rules from every cell of every small tableau" {
   for values in model.all_sequences(each(1..=6), 4) {
     whole = Tableau.of(values)
     for row, size in whole.shape() {
-      for column in 0..size {
-        var tableau = copy whole
-        expect_slide_matches_the_model(edit tableau, at(row, column))
-      }
+      for column in 0..size { expect_slide_matches_the_model(whole, at(row, column)) }
     }
   }
 }
@@ -251,33 +247,4 @@ test "sliding out the top left value is like never inserting it" (values: List<S
   }
 
   expect rest.is_empty()
-}
-
-// A step's numbers pick one of the corners or cells that there are at the time.
-type Step = insert(Small) | reverse_insert(u8) | slide_out(u8, u8)
-
-test "any mix of edits keeps a tableau" (start: List<Small>, steps: List<Step>) {
-  var tableau = Tableau.of(start.map(value => Int(value)))
-  for step in steps {
-    var rows = copy tableau.rows
-    match step {
-      :insert(value) => {
-        (row, column) = model.insert(edit rows, value)
-        expect tableau.insert(value) == at(row, column) and tableau.rows == rows
-      }
-      :reverse_insert(pick) => if tableau.size > 0 {
-        corners = tableau.corners()
-        value = tableau.reverse_insert(corners[Int(pick) % corners.size])
-        var restored = copy tableau.rows
-        _ = model.insert(edit restored, value)
-        expect restored == rows
-      }
-      :slide_out(row_pick, column_pick) => if tableau.size > 0 {
-        row = Int(row_pick) % rows.size
-        expect_slide_matches_the_model(edit tableau, at(row, Int(column_pick) % rows[row].size))
-      }
-    }
-
-    expect model.is_tableau(tableau.rows) and tableau.size == model.contents(tableau.rows).size
-  }
 }

@@ -1,4 +1,4 @@
-// Edits on values other than Ints, including values that are equal but can be told apart.
+// Mixes of edits on several types of value, including values that are equal but can be told apart.
 //
 // The model never sees a tie. Each value goes into it as a key, made of its rank and then a serial
 // number, so of two values with one rank the later is the greater. The package only gets to compare
@@ -7,13 +7,16 @@ import tableau { Pair, Tableau }
 import ./helpers { Small, at, random_values }
 import ./model
 
-const serial_bits = 10
+const serial_bits = 32
 
 fn key_of(rank: Int, serial: Int) -> Int { (rank << serial_bits) + serial }
 fn rank_of(key: Int) -> Int { key >> serial_bits }
+fn ranks_in(rows: [List<Int>]) -> List<List<Int>> { rows.map(row => row.map(rank_of)) }
 
-// A tag spells a serial number in 0.0 and -0.0, so all tags are equal.
+// A tag spells a small serial number in 0.0 and -0.0, so all tags are equal.
 data Tagged is Ordered { rank: Int, tag: List<F64> }
+
+const tag_size = 10
 
 // Both zeros print as 0, so a tag is shown by its signs.
 Tagged is Shown {
@@ -25,13 +28,13 @@ fn signs(numbers: [F64]) -> Text {
 }
 
 fn tagged(key: Int) -> Tagged {
-  tag = List.filled_by(serial_bits, bit => if (key >> bit) % 2 == 1 { -0.0 } else { 0.0 })
+  tag = List.filled_by(tag_size, bit => if (key >> bit) % 2 == 1 { -0.0 } else { 0.0 })
   Tagged { rank: rank_of(key), tag }
 }
 
 test "tagged values of one rank are equal, and print differently" {
   first = tagged(key_of(3, 0))
-  later = tagged(key_of(3, 1 << each(0..serial_bits)))
+  later = tagged(key_of(3, 1 << each(0..tag_size)))
   expect first == later and "{first}" != "{later}" and "{[first]}" != "{[later]}"
 }
 
@@ -48,6 +51,7 @@ fn expect_edits_match_the_model<T: Ordered + Copy + Owned + Shown>(
 ) {
   var tableau = Tableau<T>.new(), rows = List<List<Int>>()
   for serial, step in start.map(rank => Step.insert(rank)) + steps {
+    before = copy rows
     match step {
       :insert(rank) => {
         key = key_of(rank, serial)
@@ -59,6 +63,10 @@ fn expect_edits_match_the_model<T: Ordered + Copy + Owned + Shown>(
         corner = corners[Int(pick) % corners.size]
         key = model.reverse_insert(edit rows, corner.row)
         expect "{tableau.reverse_insert(corner)}" == "{value_of(key)}"
+
+        var restored = ranks_in(rows)
+        _ = model.insert(edit restored, rank_of(key))
+        expect restored == ranks_in(before)
       }
       :slide_out(row_pick, column_pick) => if rows.size > 0 {
         row = Int(row_pick) % rows.size
@@ -68,14 +76,23 @@ fn expect_edits_match_the_model<T: Ordered + Copy + Owned + Shown>(
         removal = tableau.slide_out(at(row, column)) else panic("the cell has a value")
         expect "{removal.value}" == "{value_of(key)}"
         expect removal.vacated == at(vacated.0, vacated.1)
+        expect model.contents(rows + [[key]]) == model.contents(before)
       }
+    }
+
+    if serial + 1 == start.size {
+      expect tableau == Tableau.of(start.map(rank => value_of(key_of(rank, 0))))
     }
 
     if serial + 1 >= start.size {
       expect "{tableau.rows}" == "{rows.map(row => row.map(key => value_of(key)))}"
-      expect tableau.size == model.contents(rows).size
+      expect model.is_tableau(ranks_in(rows)) and tableau.size == model.contents(rows).size
     }
   }
+}
+
+test "any mix of edits keeps a tableau" (start: List<Small>, steps: List<Step>) {
+  expect_edits_match_the_model(start, steps, rank_of)
 }
 
 test "a slide takes the zero that was named, and moves the lower zero in a tie" {

@@ -195,7 +195,7 @@ columns) of the sequence's tableau, and they cover just as many values as those 
   with a plain model on other tuples and records.
 - Which `Flaw` is reported, the cell in a `NotACorner` or a `RepeatInRow`, `==` and printing.
 - That a program which imports the package can be released (test/importer.sh).
-- The memory that a count takes, and the time that the best k take, in many orders (limits/).
+- The memory that a count takes, and the time that the best k take, in many orders (large/).
 
 ## If your program has claims
 If they don't rely on this package's claims, your release proves nothing about it, whatever your

@@ -1,8 +1,8 @@
 // Transposes a tableau and a pair of a million numbers in several shapes, and prints the times.
 import tableau { Pair, Tableau }
+import ./harness { check }
 
 type Kind = one_row | one_column | square | hook | staircase
-data WrongAnswer { kind: Kind, step: Text }
 
 fn shape_of(kind: Kind) -> List<Int> {
   match kind {
@@ -28,6 +28,7 @@ fn numbered(shape: [Int]) -> Tableau<Int> {
 }
 
 fn run(kind: Kind) {
+  name = "{kind}"
   numbers = numbered(shape_of(kind))
   pair = Pair.from_tableaux(numbers, numbers)
   start = Clock.monotonic()
@@ -37,18 +38,13 @@ fn run(kind: Kind) {
   end = Clock.monotonic()
 
   for row, values in numbers.rows {
-    for column, value in values {
-      if flipped.rows[column][row] != value { fail WrongAnswer { kind, step: "values" } }
-    }
+    for column, value in values { check(flipped.rows[column][row] == value, name, "values") }
   }
 
-  if flipped != Tableau.from_rows(flipped.rows) { fail WrongAnswer { kind, step: "size" } }
-  if flipped_pair != Pair.from_tableaux(flipped, flipped) {
-    fail WrongAnswer { kind, step: "pair" }
-  }
-
-  if flipped_pair.transposed() != pair { fail WrongAnswer { kind, step: "round trip" } }
-  Console.print("{kind}: {numbers.size} values, tableau {halfway - start}, pair {end - halfway}")
+  check(flipped == Tableau.from_rows(flipped.rows), name, "size")
+  check(flipped_pair == Pair.from_tableaux(flipped, flipped), name, "pair")
+  check(flipped_pair.transposed() == pair, name, "round trip")
+  Console.print("{name}: {numbers.size} values, tableau {halfway - start}, pair {end - halfway}")
 }
 
 fn main() {

@@ -4,10 +4,8 @@ import big
 import random
 import tableau { Direction, count_longest }
 import tasks
-import ./orders
-
-data WrongAnswer { name: Text }
-data OverLimit { name: Text, direction: Direction }
+import ./harness { OverLimit, check, size_argument }
+import ./orders { Order }
 
 const megabyte = 1_000_000
 
@@ -18,11 +16,19 @@ fn count_within(memory: Int, name: Str, values: [Int], direction: Direction) -> 
     limits: limits,
     () => count_longest(values, direction),
   ) catch tasks.StopReport(_) {
-    fail OverLimit { name, direction }
+    fail OverLimit { input: name, step: "count {direction}" }
   }
 
   Console.print("{name}, {direction}: {count.bit_length()} bits in {Clock.monotonic() - start}")
   count
+}
+
+fn run_plain(order: Order, direction: Direction) {
+  name = "{order}"
+  count = count_within(500 * megabyte, name, order.values(1_000_000), direction)
+  if (order, direction) is (:reversed_ties, :falling) | (:swapped_pairs, :rising) {
+    check(count.count_ones() == 1 and count.bit_length() == 500_001, name, "count {direction}")
+  }
 }
 
 // Any of the first half can start a longest rising subsequence, and each starts a huge number.
@@ -38,19 +44,16 @@ fn has_digits(count: big.Nat, size: Int, first: Str, last: Str) -> Bool {
 fn run_wobbles() {
   values = wobble(200_000)
   count = count_within(200 * megabyte, "wobble", values, :rising)
-  if not has_digits(count, 27_871, "2573930179", "7250985728") {
-    fail WrongAnswer { name: "wobble" }
-  }
+  check(has_digits(count, 27_871, "2573930179", "7250985728"), "wobble", "digits")
 
   // The counts in the middle of this one are huge, from whichever end they're made.
   both = values.reversed().map(x => -x - 1_000_000) + values
   square = count_within(400 * megabyte, "two wobbles", both, :rising)
-  if square != count.mul(count) or not has_digits(square, 55_741, "6625116570", "7659689984") {
-    fail WrongAnswer { name: "two wobbles" }
-  }
+  check(square == count.mul(count), "two wobbles", "square")
+  check(has_digits(square, 55_741, "6625116570", "7659689984"), "two wobbles", "digits")
 
   largest = count_within(500 * megabyte, "largest wobble", wobble(500_000), :rising)
-  if largest.decimal().size != 69_669 { fail WrongAnswer { name: "largest wobble" } }
+  check(largest.decimal().size == 69_669, "largest wobble", "digits")
 }
 
 const prime = 1_000_000_007
@@ -90,28 +93,25 @@ fn count_modulo(values: [Int], direction: Direction) -> Int {
 }
 
 // In any order, a count takes under 500 bytes for each value, and is right.
-fn run_drawn(size: Size) {
+fn run_mixes(size: Size) {
   var rng = random.new(1)
-  for order in orders.all() {
-    values = order.draw(edit rng, size)
-    name = "{order}"
+  for mix in orders.mixes() {
+    values = mix.draw(edit rng, size)
+    name = "{mix}"
     for direction in Direction.all {
       count = count_within(500 * size, name, values, direction)
       division = count.div_rem(big.Nat.from_u64(prime)) else panic("a prime isn't zero")
-      if division.remainder.to_u64() != u64(count_modulo(values, direction)) {
-        fail WrongAnswer { name }
-      }
+      expected = u64(count_modulo(values, direction))
+      check(division.remainder.to_u64() == expected, name, "count {direction}")
     }
   }
 }
 
-// An argument sets the size of the drawn sequences.
+// An argument sets the size of the mixed sequences.
 fn main() {
-  size = match Env.args() {
-    [argument] => argument.to_int() else panic("the size has to be a number")
-    else => 200_000
-  }
-
-  run_drawn(size)
+  run_mixes(size_argument(200_000))
   run_wobbles()
+  for order in orders.plain {
+    for direction in Direction.all { run_plain(order, direction) }
+  }
 }

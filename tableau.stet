@@ -14,6 +14,7 @@ pub module
 // call until proved.stet makes it for floats, since the proof has to cover a NaN.
 
 import big
+import ./digits
 
 part bumping, sliding, pair, transposing, longest, counting, together, chains, rules
 part proofs/insertion, proofs/removal, proofs/recording, proofs/round_trip, proofs/subsequences

@@ -128,6 +128,15 @@ inline fn last_smaller<T: Ordered>(row: [T], value: T, start: Int) -> Int {
   column
 }
 
+// Takes out the corner at the end of a row, and moves no other value.
+fn Tableau.remove_corner(edit self, row: Int) -> T {
+  require 0 <= row < @rows.size, @row_size(row + 1) < @row_size(row)
+  claim if (old self).is_valid() { @is_valid() }
+
+  @size -= 1
+  pop_corner(edit @rows, row)
+}
+
 // Takes out the corner at the end of a row, and drops the row if that leaves it empty.
 fn pop_corner<T>(edit rows: List<List<T>>, row: Int) -> T {
   require 0 <= row < rows.size

@@ -1,4 +1,4 @@
-// The best k subsequences together.
+// The best k subsequences together. A *chain* is the list of one subsequence's positions.
 part of tableau
 
 pub data NegativeK { k: Int }

@@ -77,23 +77,36 @@ test "large counts match the model" {
   expect spread != 5 or count.bit_length() > 64
 }
 
+// Some falling values, any of which can start a longest rising, and then some that wobble upward.
+fn wobble(falling: Size, wobbling: Size) -> List<Int> {
+  List.filled_by(falling, i => -1 - i) + List.filled_by(wobbling, i => i - 3 * (i % 3))
+}
+
 // A digit has 448 bits. Each takes a pass, and those after the first leave out some levels.
 test "counts of several digits match the model" {
   (sign, direction) = each((1, Direction.rising), (-1, Direction.falling))
-  wide = List.filled_by(20, i => -1 - i)
-  values = (wide + List.filled_by(2100, i => i - 3 * (i % 3))).map(value => sign * value)
+  values = wobble(20, 2100).map(value => sign * value)
   count = count_longest(values, direction)
   expect count == model.count_longest(values, direction == :rising)
   expect count.bit_length() > 2 * 448
 }
 
+// The lowest value starts every longest, so the count is the difference of two huge running totals.
+// For some places, that has to borrow from one digit to the next.
+test "values before the start of every longest don't change a count of several digits" {
+  values = wobble(1200, 1200)
+  place = each(1..=20)
+  expect count_longest(values[..place] + [-10_000] + values[place..], :rising)
+    == count_longest(values[place..], :rising)
+}
+
 test "a wobble that's followed by a higher one has the square of its count" {
-  wobble = List.filled_by(1200, i => -1 - i) + List.filled_by(1200, i => i - 3 * (i % 3))
-  count = count_longest(wobble, :rising)
+  first = wobble(1200, 1200)
+  count = count_longest(first, :rising)
   digits = count.decimal()
   expect digits.size == 171 and digits.starts_with("2173854234") and digits.ends_with("3272986300")
 
-  both = wobble + wobble.map(value => value + 10_000)
+  both = first + first.map(value => value + 10_000)
   square = count_longest(both, :rising)
   expect longest(both, :rising).values.size == 802
   expect square == count.mul(count) and Pair.of(both).count_longest(:rising) == square

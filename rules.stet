@@ -36,6 +36,11 @@ pub spec fn width<T: Exact>(rows: [List<T>], r: Int) -> Int {
 
 pub spec fn has_cell<T: Exact>(rows: [List<T>], r: Int, c: Int) -> Bool { 0 <= c < width(rows, r) }
 
+// No row is empty, or longer than the one above it.
+spec fn is_staircase<T: Exact>(rows: [List<T>]) -> Bool {
+  every r in 0..rows.size { rows[r].size > 0 and width(rows, r + 1) <= rows[r].size }
+}
+
 pub spec fn same_shape<T: Exact, U: Exact>(a: [List<T>], b: [List<U>]) -> Bool {
   a.size == b.size and every r in 0..a.size { a[r].size == b[r].size }
 }
@@ -214,21 +219,6 @@ pub spec fn Pair.stands_for(self, values: [T]) -> Bool {
     and @recording.rows == record_all([], [], values)
 }
 
-// The values at these positions, which increase, are a nondecreasing subsequence.
-pub spec fn picks_nondecreasing<T: Exact + Ordered>(values: [T], picks: [Int]) -> Bool {
-  (every pick in picks { 0 <= pick < values.size }) and every i in 1..picks.size {
-    picks[i - 1] < picks[i] and values[picks[i - 1]] <= values[picks[i]]
-  }
-}
-
-// Some nondecreasing subsequence has this many values, and none has more.
-pub spec fn is_longest_nondecreasing<T: Exact + Ordered>(values: [T], size: Int) -> Bool {
-  (any picks: List<Int> { picks_nondecreasing(values, picks) and picks.size == size })
-    and every picks: List<Int> {
-      if picks_nondecreasing(values, picks) { picks.size <= size }
-    }
-}
-
 // The later value can come after the earlier one in a subsequence.
 pub spec fn follows<T: Exact + Ordered>(earlier: T, later: T, direction: Direction) -> Bool {
   if direction == :rising { earlier <= later } else { earlier > later }
@@ -243,6 +233,21 @@ pub spec fn picks_subsequence<T: Exact + Ordered>(
   (every pick in picks { 0 <= pick < values.size }) and every i in 1..picks.size {
     picks[i - 1] < picks[i] and follows(values[picks[i - 1]], values[picks[i]], direction)
   }
+}
+
+// This is a shorthand for importers' claims.
+pub spec fn picks_nondecreasing<T: Exact + Ordered>(values: [T], picks: [Int]) -> Bool {
+  picks_subsequence(values, :rising, picks)
+}
+
+// Some nondecreasing subsequence has this many values, and none has more.
+pub spec fn is_longest_nondecreasing<T: Exact + Ordered>(values: [T], size: Int) -> Bool {
+  (any picks: List<Int> {
+    picks_subsequence(values, :rising, picks) and picks.size == size
+  })
+    and every picks: List<Int> {
+      if picks_subsequence(values, :rising, picks) { picks.size <= size }
+    }
 }
 
 // It has the very values that the sequence has at its positions.

@@ -17,7 +17,7 @@ import big
 import ./digits
 
 part bumping, sliding, pair, transposing, longest, counting, together, chains, rules
-part proofs/insertion, proofs/removal, proofs/recording, proofs/round_trip, proofs/subsequences
+part proofs/insertion, proofs/removal, proofs/recording, proofs/round_trip, proofs/first_row
 part proofs/longest, proofs/transposing
 
 // A position in a tableau. The top left cell is row 0, column 0.

@@ -66,8 +66,7 @@ pub fn Pair.transposed<T: Ordered + Copy>(self) -> Pair<T> fails RepeatInRow {
 fn columns_of<T: Copy>(rows: [List<T>]) -> List<List<T>> {
   require rows.all(row => row.size <= rows[0].size)
 
-  spec is_narrowing = narrows(rows)
-  claim if is_narrowing {
+  claim if is_staircase(rows) {
     are_transposes(rows, result) and every column in result { column.size > 0 }
   }
 
@@ -77,13 +76,13 @@ fn columns_of<T: Copy>(rows: [List<T>]) -> List<List<T>> {
   var columns = List.filled_by(size_of_row(rows, 0), _ => List<T>())
   for row, values in rows {
     invariant columns.size == width(rows, 0)
-    invariant if is_narrowing { are_columns_up_to(rows, columns, row, 0) }
+    invariant if is_staircase(rows) { are_columns_up_to(rows, columns, row, 0) }
     invariant cell_count(columns) == cell_count(rows[..row])
     invariant every x: T { copies(columns, x) == copies(rows[..row], x) }
 
     for column, value in values {
       invariant columns.size == width(rows, 0)
-      invariant if is_narrowing { are_columns_up_to(rows, columns, row, column) }
+      invariant if is_staircase(rows) { are_columns_up_to(rows, columns, row, column) }
       invariant cell_count(columns) == cell_count(rows[..row]) + column
       invariant every x: T {
         copies(columns, x)

@@ -1,11 +1,6 @@
 // Lemmas about reverse insertion and slides.
 part of tableau
 
-// No row is empty, or longer than the one above it.
-spec fn is_staircase<T: Exact>(rows: [List<T>]) -> Bool {
-  every r in 0..rows.size { rows[r].size > 0 and width(rows, r + 1) <= rows[r].size }
-}
-
 proof fn corner_removal<T: Exact>(rows: [List<T>], r: Int, x: T) {
   require is_staircase(rows), ends_in_corner(rows, r)
 

@@ -1,13 +1,6 @@
 // Lemmas about transposes.
 part of tableau
 
-// No row is empty, or longer than any row above it.
-spec fn narrows<T: Exact>(rows: [List<T>]) -> Bool {
-  every j in 0..rows.size {
-    every i in 0..=j { 0 < rows[j].size <= rows[i].size }
-  }
-}
-
 // The columns hold just the values that come before the given cell in reading order.
 spec fn are_columns_up_to<T: Exact>(
   rows: [List<T>],
@@ -33,7 +26,7 @@ proof fn column_increases<T: Exact + Ordered>(rows: [List<T>], i: Int, j: Int) {
 
 proof fn columns_increase<T: Exact + Ordered>(rows: [List<T>]) {
   require is_tableau(rows)
-  claim narrows(rows)
+  claim is_staircase(rows)
   claim every j in 0..rows.size {
     every i in 0..j { fits_under(rows[i], rows[j]) }
   }

@@ -68,7 +68,9 @@ END
 
 # A claim that relies on the package's has them proved again, for the program's types of value.
 release <<'END'
-import local/tableau { Cell, Pair, Tableau, is_tableau, longest, picks_subsequence }
+import local/tableau {
+  Cell, Pair, Tableau, is_tableau, longest, picks_nondecreasing, picks_subsequence,
+}
 
 data Version is Ordered { major: Int, label: Text }
 
@@ -87,6 +89,7 @@ fn shrunk<T: Ordered + Copy>(values: [T]) -> Tableau<T> {
 
 fn rising_positions<T: Ordered + Copy>(values: [T]) -> List<Int> {
   claim if succeeds { picks_subsequence(values, :rising, result) }
+  claim if succeeds { picks_nondecreasing(values, result) }
 
   longest(values, :rising).positions
 }

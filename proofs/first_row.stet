@@ -24,7 +24,7 @@ proof fn first_row_is_first<T: Exact + Ordered>(values: [T]) {
 
 // No subsequence is longer than the first row, or ends lower than the row's value for its size.
 proof fn first_row_bounds<T: Exact + Ordered>(values: [T], picks: [Int]) {
-  require all_have_order(values), picks_nondecreasing(values, picks)
+  require all_have_order(values), picks_subsequence(values, :rising, picks)
   decreases values.size
 
   spec row = first_row(values)
@@ -59,7 +59,7 @@ proof fn first_row_is_reached<T: Exact + Ordered>(values: [T], size: Int) {
   decreases values.size
 
   spec picks = example_picks(values, size)
-  claim picks.size == size and picks_nondecreasing(values, picks)
+  claim picks.size == size and picks_subsequence(values, :rising, picks)
   claim size == 0 or identical(values[picks[size - 1]], first_row(values)[size - 1])
 
   if size == 0 { return }
@@ -79,7 +79,7 @@ proof fn first_row_is_longest<T: Exact + Ordered>(values: [T]) {
   first_row_is_first(values)
   first_row_is_reached(values, size)
   prove every picks: List<Int> {
-    if picks_nondecreasing(values, picks) { picks.size <= size }
+    if picks_subsequence(values, :rising, picks) { picks.size <= size }
   } by {
     first_row_bounds(values, picks)
   }

@@ -1,6 +1,8 @@
 // The terms that the package's claims are written in. None of this is compiled.
 part of tableau
 
+// ---- Valid tableaux and pairs ----
+
 // This holds of every tableau that a user can get.
 pub spec fn Tableau.is_valid(self) -> Bool { is_tableau(@rows) and @size == cell_count(@rows) }
 
@@ -29,12 +31,30 @@ spec fn fits_under<T: Exact + Ordered>(upper: [T], lower: [T]) -> Bool {
   lower.size <= upper.size and every c in 0..lower.size { upper[c] < lower[c] }
 }
 
+// The rows hold each number from 1 to their size once, and nothing else.
+pub spec fn is_standard(rows: [List<Int>]) -> Bool {
+  every n: Int {
+    copies(rows, n) == if 1 <= n <= cell_count(rows) { 1 } else { 0 }
+  }
+}
+
+// No value is a NaN, or holds one.
+pub spec fn all_have_order<T: Exact + Ordered>(values: [T]) -> Bool {
+  every value in values { value <= value }
+}
+
+// ---- Shapes and cells ----
+
 // The size of a row, which is 0 if there's no such row.
 pub spec fn width<T: Exact>(rows: [List<T>], r: Int) -> Int {
   if 0 <= r < rows.size { rows[r].size } else { 0 }
 }
 
 pub spec fn has_cell<T: Exact>(rows: [List<T>], r: Int, c: Int) -> Bool { 0 <= c < width(rows, r) }
+
+spec fn holds<T: Exact>(rows: [List<T>], r: Int, c: Int, value: T) -> Bool {
+  has_cell(rows, r, c) and identical(rows[r][c], value)
+}
 
 // No row is empty, or longer than the one above it.
 spec fn is_staircase<T: Exact>(rows: [List<T>]) -> Bool {
@@ -60,6 +80,27 @@ pub spec fn has_one_more_cell<T: Exact>(larger: [List<T>], smaller: [List<T>], c
     }
 }
 
+// The rows with a value added to the end of one, or to a new one below the rest.
+pub spec fn with_corner<T: Exact>(rows: [List<T>], r: Int, value: T) -> List<List<T>> {
+  if 0 <= r < rows.size { rows.with_item_at(r, rows[r] + [value]) } else { rows + [[value]] }
+}
+
+// The rows with the corner at the end of one taken out.
+spec fn without_corner<T: Exact>(rows: [List<T>], r: Int) -> List<List<T>> {
+  require ends_in_corner(rows, r)
+
+  if rows[r].size == 1 { rows[..r] } else { rows.with_item_at(r, rows[r][..rows[r].size - 1]) }
+}
+
+// The rows with one cell's value replaced.
+spec fn with_value<T: Exact>(rows: [List<T>], r: Int, c: Int, value: T) -> List<List<T>> {
+  require has_cell(rows, r, c)
+
+  rows.with_item_at(r, rows[r].with_item_at(c, value))
+}
+
+// ---- Counting values ----
+
 pub spec fn cell_count<T: Exact>(rows: [List<T>]) -> Int { rows.sum(row => row.size) }
 
 // How many cells hold the value. With `count_of`, proofs fail for values that hold a list or a
@@ -75,24 +116,7 @@ pub spec fn has_one_more_value<T>(larger: [List<T>], smaller: [List<T>], value: 
   }
 }
 
-// The rows hold each number from 1 to their size once, and nothing else.
-pub spec fn is_standard(rows: [List<Int>]) -> Bool {
-  every n: Int {
-    copies(rows, n) == if 1 <= n <= cell_count(rows) { 1 } else { 0 }
-  }
-}
-
-// The rows with a value added to the end of one, or to a new one below the rest.
-pub spec fn with_corner<T: Exact>(rows: [List<T>], r: Int, value: T) -> List<List<T>> {
-  if 0 <= r < rows.size { rows.with_item_at(r, rows[r] + [value]) } else { rows + [[value]] }
-}
-
-// The rows with the corner at the end of one taken out.
-spec fn without_corner<T: Exact>(rows: [List<T>], r: Int) -> List<List<T>> {
-  require ends_in_corner(rows, r)
-
-  if rows[r].size == 1 { rows[..r] } else { rows.with_item_at(r, rows[r][..rows[r].size - 1]) }
-}
+// ---- Insertion ----
 
 // Where a value goes in a row: in place of the leftmost greater one, or else at the end.
 spec fn spot<T: Exact + Ordered>(row: [T], value: T) -> Int {
@@ -120,12 +144,14 @@ pub spec fn landing_row<T: Exact + Ordered>(rows: [List<T>], value: T) -> Int {
   if c == rows[0].size { 0 } else { 1 + landing_row(rows[1..], rows[0][c]) }
 }
 
-// The rows with one cell's value replaced.
-spec fn with_value<T: Exact>(rows: [List<T>], r: Int, c: Int, value: T) -> List<List<T>> {
-  require has_cell(rows, r, c)
-
-  rows.with_item_at(r, rows[r].with_item_at(c, value))
+// The rows after each value is inserted in turn.
+pub spec fn insert_all<T: Exact + Ordered>(rows: [List<T>], values: [T]) -> List<List<T>> {
+  if values.size == 0 { return copy rows }
+  last = values.size - 1
+  inserted(insert_all(rows, values[..last]), values[last])
 }
+
+// ---- Slides ----
 
 // The rows after jeu de taquin, from a hole in row r and column c. The value to the hole's right
 // moves in if it's less than the one below, or there's none below. Otherwise the one below does.
@@ -173,18 +199,10 @@ spec fn is_kept_or_shifted<T: Exact>(
   holds(before, r, c, value) or (is_between and has_shifted)
 }
 
-spec fn holds<T: Exact>(rows: [List<T>], r: Int, c: Int, value: T) -> Bool {
-  has_cell(rows, r, c) and identical(rows[r][c], value)
-}
+// ---- Pairs ----
 
-// The rows after each value is inserted in turn.
-pub spec fn insert_all<T: Exact + Ordered>(rows: [List<T>], values: [T]) -> List<List<T>> {
-  if values.size == 0 { return copy rows }
-  last = values.size - 1
-  inserted(insert_all(rows, values[..last]), values[last])
-}
-
-// The recording of those insertions. Each puts the next number in the row where it ended.
+// The recording after each value is inserted in turn. Each puts the next number in the row where
+// its insertion ended.
 pub spec fn record_all<T: Exact + Ordered>(
   rows: [List<T>],
   recording: [List<Int>],
@@ -195,11 +213,6 @@ pub spec fn record_all<T: Exact + Ordered>(
   earlier = record_all(rows, recording, values[..last])
   landing = landing_row(insert_all(rows, values[..last]), values[last])
   with_corner(earlier, landing, cell_count(earlier) + 1)
-}
-
-// No value is a NaN, or holds one.
-pub spec fn all_have_order<T: Exact + Ordered>(values: [T]) -> Bool {
-  every value in values { value <= value }
 }
 
 // Inserting the value into the first pair, and recording where that ends, makes the second.
@@ -218,6 +231,8 @@ pub spec fn Pair.stands_for(self, values: [T]) -> Bool {
     and identical(@insertion.rows, insert_all([], values))
     and @recording.rows == record_all([], [], values)
 }
+
+// ---- Subsequences ----
 
 // The later value can come after the earlier one in a subsequence.
 pub spec fn follows<T: Exact + Ordered>(earlier: T, later: T, direction: Direction) -> Bool {
@@ -271,7 +286,10 @@ pub spec fn is_earliest_longest<T: Exact + Ordered>(
   }
 }
 
-// Each of these is a subsequence, none is empty, and no two share a position.
+// ---- The best k subsequences ----
+
+// A *chain* is the list of one subsequence's positions. Each of these is a chain, none is empty,
+// and no two share a position.
 pub spec fn are_apart<T: Exact + Ordered>(
   values: [T],
   direction: Direction,
@@ -330,6 +348,8 @@ pub spec fn are_best<T: Exact + Ordered>(
       cover_first_lines(insert_all([], values), direction, k, chains)
     }
 }
+
+// ---- Transposes ----
 
 // Each has, in row r and column c, the very value that the other has in row c and column r.
 pub spec fn are_transposes<T: Exact>(a: [List<T>], b: [List<T>]) -> Bool {

@@ -1,7 +1,8 @@
 #!/bin/sh
 # The rest of test/refusals.sh, which takes some minutes. Run it from the package's folder.
 set -eu
-. test/new_importer.inc
+. test/support/expect_refused.inc
+. test/support/new_importer.inc
 
 # Expects a call to be refused in a wrapper that has a condition.
 expect_wrapper_refused() {

@@ -2,9 +2,10 @@
 # Does just as README.md says under `must not panic`, and expects to be released. test/refusals.sh
 # and slow/refusals.sh try what it says is refused.
 set -eu
-. test/new_importer.inc
+. test/support/new_importer.inc
 
-# Prints what README.md's table says of a call, and notes that it was asked.
+# Prints what README.md's table says of a call, and notes that it was asked. That's the last column,
+# without its backticks, of the row that names the call.
 advice() {
   echo "$1" >> asked.txt
   sed -n '/^## Under `must not panic`/,$p' "$package/README.md" | grep "^|.*\`$1\`.* | " \
@@ -135,7 +136,8 @@ fn main() {
 }
 END
 
-# The table has to cover every call, even one that's added later.
+# The table has to cover every call, even one that's added later. The pattern picks the name out of
+# each public function or table that `stet doc` lists.
 (cd "$package" && stet doc tableau.stet --quiet) \
   | sed -nE 's/^(pub|export) ((inline|simd) )*(fn|table) ([A-Za-z0-9_.]+)[<(].*/\5/p' \
   | sort > calls.txt

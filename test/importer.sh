@@ -1,14 +1,7 @@
 #!/bin/sh
 # Adds the package to a new project, as the README says to, and releases programs that use it.
 set -eu
-
-package=$PWD
-project=$(mktemp -d)
-spoiled=$(mktemp -d)
-trap 'rm -rf "$project" "$spoiled"' EXIT
-cd "$project"
-cp "$package/package.stet" .
-mkdir src
+. test/support/new_importer.inc
 
 cat > src/calls.stet <<'END'
 import local/tableau { Cell, Pair, Tableau, best_together, count_longest, longest }
@@ -53,8 +46,6 @@ release() {
   stet release
   out/main
 }
-
-stet add "$package" local/tableau
 
 # A program with no claims mustn't have to prove anything. A `must` line in the package, or a
 # `proved require` on a pub function, would make it, and no proof gets through for this type.
@@ -144,13 +135,13 @@ END
 
 # No list of types covers every user's. But if that program can still be released when the package's
 # claims are all false, then it proves none of them, and no type can make such a proof fail.
-mkdir "$spoiled/proofs"
+spoiled=$scratch/spoiled
+mkdir -p "$spoiled/proofs"
 for file in "$package"/*.stet "$package"/proofs/*.stet; do
+  # This puts `false, ` at the start of each claim, except the kinds that aren't a plain condition.
   sed -E '/^ +claim (never|terminates|every pub method)/! s/^( +claim )/\1false, /' "$file" \
     > "$spoiled/${file#"$package"/}"
 done
 grep -q 'claim false, ' "$spoiled/tableau.stet"
-rm -r deps
-cp "$package/package.stet" .
-stet add "$spoiled" local/tableau
+add_package "$spoiled"
 stet release

@@ -2,7 +2,8 @@
 # Expects `must not panic` to refuse the calls that README.md says it does. slow/refusals.sh has the
 # ones on which the prover takes long to give up.
 set -eu
-. test/new_importer.inc
+. test/support/expect_refused.inc
+. test/support/new_importer.inc
 
 # These need a wrapper.
 expect_refused <<'END'

@@ -1,11 +1,4 @@
-# For other scripts to source. Moves to a new project that has added the package.
-package=$PWD
-project=$(mktemp -d)
-trap 'rm -rf "$project"' EXIT
-cd "$project"
-cp "$package/package.stet" .
-mkdir src
-stet add "$package" local/tableau
+# For other scripts to source, before new_importer.inc leaves the package's folder.
 
 # Expects a release under `must not panic` to refuse the code that's on standard input, because each
 # line that ends in `// refused` may panic. A release only reports five.

@@ -171,7 +171,7 @@ not just an equal one, as 0.0 is to -0.0.
   panics unless memory runs out.
 
 If you add a call to the package, make it from `call_everything` in proved.stet.
-test/constructors.sh fails until you do, and then proves that it makes only valid tableaux and pairs
+test/validity.sh fails until you do, and then proves that it makes only valid tableaux and pairs
 of Ints and of floats, even if it has no claim of its own. So run `stet test --scripts` as well as
 `stet prove`. A call that takes a function is proved for the one that you give it there, so give it
 one that could return a NaN. A new call also needs its place in the table at the end of this page,

@@ -118,7 +118,7 @@ pub fn safe_sequence<T: Ordered + Copy>(pair: Pair<T>) {
 }
 
 // Generic code is only proved for the types that it's called with, so these call all of it.
-// test/constructors.sh fails if one of the package's calls isn't made for floats.
+// test/validity.sh fails if one of the package's calls isn't made for floats.
 pub fn for_ints(values: [Int], cell: Cell) { call_everything(values, cell) }
 pub fn for_floats(values: [F64], cell: Cell) { call_everything(values, cell) }
 pub fn for_texts(values: [Text], cell: Cell) { call_everything(values, cell) }

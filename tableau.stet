@@ -9,9 +9,9 @@ pub module
 // package again for their own type of value, and for many types that proof doesn't go through. So
 // each constructor claims `is_valid`, and each edit keeps it. test/importer.sh checks this.
 //
-// `stet prove` can't see a constructor that leaves its claim out. test/constructors.sh does, by
-// proving a copy of the package in which `is_valid` is a claim on the types. It fails for a new
-// call until proved.stet makes it for floats, since the proof has to cover a NaN.
+// `stet prove` can't see a constructor that leaves its claim out. test/validity.sh does, by proving
+// a copy of the package in which `is_valid` is a claim on the types. It fails for a new call until
+// proved.stet makes it for floats, since the proof has to cover a NaN.
 
 import big
 import ./digits
@@ -187,7 +187,7 @@ pub fn Tableau.corners(self) -> List<Cell> {
 
   var corners = List<Cell>()
   for row, values in @rows {
-    // The proof in test/constructors.sh needs this.
+    // The proof in test/validity.sh needs this.
     invariant every cell: Cell { corners.has(cell) == (cell.row < row and @is_corner(cell)) }
 
     last = Cell { row, column: values.size - 1 }

@@ -1,47 +1,59 @@
 # tableau
-Young tableaux of any ordered type, as a Stet package. A tableau is a stack of left-aligned rows, in
-which rows never decrease, columns strictly increase, and no row is longer than the one above it.
-This one has bumping insertion, its reverse and sliding deletion, and turns a sequence into a pair
-of tableaux and back (the Robinson-Schensted correspondence). It also finds the subsequences that the
-shape counts, and transposes a tableau or a pair.
+This Stet package is for people who study permutations and rising subsequences, and for programs
+that need to know how ordered a sequence is. Its main job is to turn a sequence into a pair of Young
+tableaux and back again, which is called the Robinson-Schensted correspondence. It can also edit and
+transpose a tableau, and find and count a sequence's longest rising or falling subsequences. The
+values can be of any ordered type, such as numbers, texts or tuples.
 
-Add it to your project with `stet add PATH/TO/THIS/FOLDER local/tableau`, and then:
+Most of what it promises is proved, and the rest is tested. [How far you can trust
+it](#how-far-you-can-trust-it) says which is which. If you've come to change the package, see
+[Working on the package](#working-on-the-package).
+
+## From a sequence to a pair, and back
+Add the package to your project with `stet add PATH/TO/THIS/FOLDER local/tableau`. Then put this in
+src/main.stet, and run it with `stet run src/main.stet`. The comments on the right show what it
+prints.
 
 ```stet
-import local/tableau { Cell, Pair, Tableau }
+import local/tableau { Pair, Tableau }
 
 fn main() {
-  var numbers = Tableau.of([4, 1, 5, 3])                 // [[1, 3], [4, 5]]
-  landing = numbers.insert(2)                            // [[1, 2], [3, 5], [4]]
-  Console.print("{landing}")                             // row 2, column 0
-  Console.print("{numbers.reverse_insert(landing)}")     // 2
+  pair = Pair.of([4, 1, 5, 3, 2])
+  Console.print("{pair.insertion.rows}")                 // [[1, 2], [3, 5], [4]]
+  Console.print("{pair.recording.rows}")                 // [[1, 3], [2, 4], [5]]
+  Console.print("{pair.sequence()}")                     // [4, 1, 5, 3, 2]
 
-  _ = numbers.slide_out(Cell { row: 0, column: 0 })
-  Console.print("{numbers.rows}")                        // [[3, 5], [4]]
-
-  pair = Pair<Text>.of(["pear", "fig", "plum"])
-  Console.print("{pair.recording.rows}")                 // [[1, 3], [2]]
-  Console.print("{pair.insertion.row_size(0)}")          // 2, the longest nondecreasing subsequence
-  Console.print(pair.sequence().join(" "))               // pear fig plum
+  // The rows are all that you have to keep.
+  insertion = Tableau<Int>.from_rows([[1, 2], [3, 5], [4]])
+  recording = Tableau<Int>.from_rows([[1, 3], [2, 4], [5]])
+  joined = Pair.from_tableaux(insertion, recording)
+  Console.print("{joined.sequence()}")                   // [4, 1, 5, 3, 2]
 }
 ```
 
-demo/main.stet is a longer tour, which `stet build demo/main.stet -o tmp/demo` builds.
+A *tableau* is a stack of left-aligned rows, in which rows never decrease, columns strictly
+increase, and no row is longer than the one above it. The example's pair looks like this:
 
-## Tableau
-Rows and columns count from 0. A *corner* is a cell with no value to its right or below it.
+```text
+insertion   recording
+1 2         1 3
+3 5         2 4
+4           5
+```
 
-| Call | What it does |
-|-|-|
-| `Tableau<T>.new()`, `Tableau.of(values)` | Makes an empty tableau, or inserts each value in turn. |
-| `Tableau.from_rows(rows)` | Makes the tableau with just those rows, or fails with the first `Flaw` in them. |
-| `insert(value)` | Bumps the leftmost greater value of each row into the next, and returns the cell where that ended. |
-| `reverse_insert(corner)` | Runs an insertion backward from any corner, and returns the value that leaves the first row. Any other cell fails with `NotACorner`. |
-| `slide_out(cell)` | Deletes any cell's value, and slides the hole out (jeu de taquin). Returns the `value` and the `vacated` corner, or none if there's no such cell. |
-| `transposed()` | Returns a new tableau whose rows are this one's columns. Fails with `RepeatInRow` if a row holds two equal values. |
-| `rows`, `size`, `get(cell)`, `row_size(row)`, `shape()`, `corners()`, `is_corner(cell)` | Read it. `==` compares two, and `"{numbers}"` draws one. |
+`Pair.of` puts each value in turn into the first row of `insertion`. There it takes the place of the
+leftmost greater value, which is *bumped* into the next row in the same way, until a value lands at
+the end of a row. `recording` numbers the cells in the order that they were added, which is all that
+`sequence()` needs to undo the insertions.
+
+The shape tells you about the sequence. The first row here has two values, so the longest
+subsequence that never decreases has two as well.
+
+demo/main.stet is a longer tour, which `stet run demo/main.stet` runs in this folder.
 
 ## Pair
+A pair stands for a sequence, which can grow and shrink at its end.
+
 | Call | What it does |
 |-|-|
 | `Pair<T>.new()`, `Pair.of(values)` | Makes the pair of the empty sequence, or of the given one. |
@@ -53,6 +65,37 @@ Rows and columns count from 0. A *corner* is a cell with no value to its right o
 
 A NaN, or a value that holds one, has no place in the order, so inserting it fails with
 `UnorderedValue`.
+
+## Tableau
+You can also make and edit a single tableau. Rows and columns count from 0. A *corner* is a cell
+with no value to its right or below it.
+
+```stet
+import local/tableau { Cell, Tableau }
+
+fn main() {
+  var numbers = Tableau.of([4, 1, 5, 3])
+  Console.print("{numbers.rows}")                        // [[1, 3], [4, 5]]
+
+  landing = numbers.insert(2)
+  Console.print("{numbers.rows}")                        // [[1, 2], [3, 5], [4]]
+  Console.print("{landing}")                             // row 2, column 0
+  Console.print("{numbers.reverse_insert(landing)}")     // 2
+
+  _ = numbers.slide_out(Cell { row: 0, column: 0 })
+  Console.print("{numbers.rows}")                        // [[3, 5], [4]]
+}
+```
+
+| Call | What it does |
+|-|-|
+| `Tableau<T>.new()`, `Tableau.of(values)` | Makes an empty tableau, or inserts each value in turn. |
+| `Tableau.from_rows(rows)` | Makes the tableau with just those rows, or fails with the first `Flaw` in them. |
+| `insert(value)` | Bumps the leftmost greater value of each row into the next, and returns the cell where that ended. |
+| `reverse_insert(corner)` | Runs an insertion backward from any corner, and returns the value that leaves the first row. Any other cell fails with `NotACorner`. |
+| `slide_out(cell)` | Deletes any cell's value, and slides the hole out (jeu de taquin). Returns the `value` and the `vacated` corner, or none if there's no such cell. |
+| `transposed()` | Returns a new tableau whose rows are this one's columns. Fails with `RepeatInRow` if a row holds two equal values. |
+| `rows`, `size`, `get(cell)`, `row_size(row)`, `shape()`, `corners()`, `is_corner(cell)` | Read it. `==` compares two, and `"{numbers}"` draws one. |
 
 A tableau prints each value as it is, and takes its width to be its number of characters. So a
 newline in a text splits its row, and wide characters such as 日本語 put the columns out of line.
@@ -88,8 +131,8 @@ A plain sequence that holds a NaN fails with `UnorderedValue`, whatever k is. A 
 three as methods, without `values`, and answers for its present sequence.
 
 ## Transposes
-The value in row r, column c goes to row c, column r. What comes back is a tableau or a pair like any
-other, and editing it doesn't touch the first.
+The value in row r, column c goes to row c, column r, so a transpose has the conjugate shape. What
+comes back is a tableau or a pair like any other, and editing it doesn't touch the first.
 
 ```stet
 import local/tableau { Pair, Tableau }
@@ -98,7 +141,7 @@ fn main() {
   numbers = Tableau<Int>.from_rows([[1, 2, 4, 7], [3, 5], [6]])
   flipped = numbers.transposed()
   Console.print("{flipped.rows}")                        // [[1, 3, 6], [2, 5], [4], [7]]
-  Console.print("{flipped.shape()}")                     // [3, 2, 1, 1], the conjugate shape
+  Console.print("{flipped.shape()}")                     // [3, 2, 1, 1]
 
   pair = Pair.of([4, 1, 5, 3, 2])
   Console.print("{pair.transposed().sequence()}")        // [2, 5, 1, 3, 4]
@@ -129,7 +172,18 @@ A pair adds the time of `sequence()` to each of those three.
 
 Transposing a tableau or a pair of a million Ints takes under 0.1 s, whatever the shape.
 
-## What's proved
+## How far you can trust it
+It's proved that a tableau's rows and columns stay in order, that no value is lost or duplicated,
+and that a pair always gives back its sequence. Insertion, its reverse, slides, transposes and
+`longest` are proved to give the right answers. The proofs cover five types of value, and other
+types run the same code.
+
+Two answers have less behind them. The number that `count_longest` gives is only tested.
+`best_together` checks its own answer on every call for a k of 2 or more, and it's only tested that
+the check always passes, and that no other choice covers more. Nothing is proved about speed or
+memory. The three lists below give the details.
+
+### What's proved
 These are proved for five types of value: Int, F64, Text, the tuple `(Text, List<F64>)`, and a record
 of a float, a text and an Int. Where a value is kept, moved or returned, it's that very value, and
 not just an equal one, as 0.0 is to -0.0.
@@ -170,23 +224,13 @@ not just an equal one, as 0.0 is to -0.0.
   its transpose. It refuses a pair just if it refuses its `insertion`. It always finishes, and never
   panics unless memory runs out.
 
-If you add a call to the package, make it from `call_everything` in proved.stet.
-test/validity.sh fails until you do, and then proves that it makes only valid tableaux and pairs
-of Ints and of floats, even if it has no claim of its own. So run `stet test --scripts` as well as
-`stet prove`. A call that takes a function is proved for the one that you give it there, so give it
-one that could return a NaN. A new call also needs its place in the table at the end of this page,
-which test/advice.sh checks.
-
-rules.stet defines the claims' terms, and proved.stet has the laws about several calls and most of
-those about panics.
-
-## What's checked on every call
+### What's checked on every call
 For a k of 2 or more, `best_together` checks its answer, and would panic sooner than give a wrong
 one. So it's proved that any answer has subsequences that rise or fall as asked, hold the very values
 at their positions, share none, and are listed in order. There's one for each of the first k rows (or
 columns) of the sequence's tableau, and they cover just as many values as those hold.
 
-## What's only tested
+### What's only tested
 - That `count_longest`, `best_together` and a pair's `longest` finish, and don't panic.
 - That `best_together` always passes its check, that no other k cover more (Greene's theorem), and
   that a pair makes the same choice as its sequence.
@@ -194,7 +238,8 @@ columns) of the sequence's tableau, and they cover just as many values as those 
 - Other types of value, which run the same generic code. Insertion and both removals are compared
   with a plain model on other tuples and records.
 - Which `Flaw` is reported, the cell in a `NotACorner` or a `RepeatInRow`, `==` and printing.
-- That a program which imports the package can be released (test/importer.sh).
+- That a program which imports the package can be released (test/importer.sh), and that this page's
+  examples print what they show (test/readme.sh).
 - The memory that a count takes, and the time that the best k take, in many orders (large/).
 
 ## If your program has claims
@@ -262,3 +307,39 @@ Such a release relies on the package's claims, so the limits on types in the sec
 you need to count, or to find the best k, write `must only panic explicitly` instead. That releases
 every call as it is. test/advice.sh tests this advice for Ints and floats, and test/refusals.sh and
 slow/refusals.sh test what's refused.
+
+## Working on the package
+Run `stet test` as you work. A change is done when `stet prove --thorough` and then
+`stet test --thorough --scripts` pass, which takes some minutes. NOTES.md has the rules that must
+always hold.
+
+### Where things are
+The code in the top folder is the package itself, and has no tests.
+
+| Place | What belongs there |
+|-|-|
+| tableau.stet | This is what users import. It has `Tableau`, and lists the files that are its parts. |
+| bumping.stet, sliding.stet | These do insertion, its reverse and slides. |
+| pair.stet, transposing.stet | These have `Pair`, and the transposes. |
+| longest.stet | This finds the longest subsequence. |
+| counting.stet, digits.stet | The first counts the longest, and the second does its long arithmetic. |
+| together.stet, chains.stet | The first offers and checks the best k, and the second finds them. |
+| rules.stet | This defines the terms that claims are written in. |
+| proved.stet | This has the laws about several calls, and most of those about panics. It also chooses the types that are proved. |
+| proofs/ | Lemmas go here. `stet prove` saves its long searches in proofs/found/, which you commit. |
+| tests/ | Tests that are written in Stet go here, with their slow model and their helpers. `stet test` runs them. |
+| test/ | Shell scripts go here, for checks that need a build, a release or a proof of their own. `--scripts` runs them, and test/support/ has what they share. |
+| large/ | Programs that try large inputs, or limit time and memory, go here. test/large.sh builds and runs each one. |
+| slow/ | Scripts that are too slow for every change go here. Run them by hand, from the top folder. |
+| demo/ | This is the tour, with its test. |
+
+### Adding a call
+1. Make the call from `call_everything` in proved.stet. test/validity.sh fails until you do. It then
+   proves that the call makes only valid tableaux and pairs of Ints and of floats, even if it has no
+   claim of its own.
+2. If the call takes a function, give it one there that could return a NaN, since it's only proved
+   for the one that you give it.
+3. Give it a place in the table under `must not panic` above, and a use in test/advice.sh, which
+   fails until you do both.
+4. Describe it on this page, and test it in tests/.
+5. Run `stet test --scripts` as well as `stet prove`, which can't see a missing claim by itself.

@@ -8,8 +8,8 @@ set -eu
 # without its backticks, of the row that names the call.
 advice() {
   echo "$1" >> asked.txt
-  sed -n '/^## Under `must not panic`/,$p' "$package/README.md" | grep "^|.*\`$1\`.* | " \
-    | sed 's/.* | //; s/ |$//; s/`//g'
+  sed -n '/^## Under `must not panic`/,/^## /p' "$package/README.md" \
+    | grep "^|.*\`$1\`.* | " | sed 's/.* | //; s/ |$//; s/`//g'
 }
 
 # Expects the table to say the first argument of each of the calls that follow it.

@@ -5,9 +5,9 @@ tableaux and back again, which is called the Robinson-Schensted correspondence. 
 transpose a tableau, and find and count a sequence's longest rising or falling subsequences. The
 values can be of any ordered type, such as numbers, texts or tuples.
 
-Most of what it promises is proved, and the rest is tested. [How far you can trust
-it](#how-far-you-can-trust-it) says which is which. If you've come to change the package, see
-[Working on the package](#working-on-the-package).
+Most of what it promises is proved, and the rest is tested, as
+[How far you can trust it](#how-far-you-can-trust-it) explains. If you've come to change the package,
+see [Working on the package](#working-on-the-package).
 
 ## From a sequence to a pair, and back
 Add the package to your project with `stet add PATH/TO/THIS/FOLDER local/tableau`. Then put this in
@@ -175,13 +175,13 @@ Transposing a tableau or a pair of a million Ints takes under 0.1 s, whatever th
 ## How far you can trust it
 It's proved that a tableau's rows and columns stay in order, that no value is lost or duplicated,
 and that a pair always gives back its sequence. Insertion, its reverse, slides, transposes and
-`longest` are proved to give the right answers. The proofs cover five types of value, and other
-types run the same code.
+`longest` are proved to follow their rules. The proofs cover five types of value, and other types
+run the same code.
 
-Two answers have less behind them. The number that `count_longest` gives is only tested.
-`best_together` checks its own answer on every call for a k of 2 or more, and it's only tested that
-the check always passes, and that no other choice covers more. Nothing is proved about speed or
-memory. The three lists below give the details.
+The number that `count_longest` gives is only tested. For a k of 2 or more, `best_together` checks
+its own answer on every call, and it's only tested that the check always passes, and that no other
+choice covers more. Printing, the details of most refusals, speed and memory are only tested too.
+The three parts below say just what's covered.
 
 ### What's proved
 These are proved for five types of value: Int, F64, Text, the tuple `(Text, List<F64>)`, and a record

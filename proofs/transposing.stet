@@ -31,6 +31,7 @@ proof fn columns_increase<T: Exact + Ordered>(rows: [List<T>]) {
     every i in 0..j { fits_under(rows[i], rows[j]) }
   }
 
+  // `is_tableau` only compares neighboring rows, so this takes an induction down each column.
   prove every j in 0..rows.size {
     every i in 0..j { fits_under(rows[i], rows[j]) }
   } by {
